@@ -1,0 +1,108 @@
+// The grading scale: which faults a shutdown has, and the grade that they earn.
+
+pub table Phase {
+  startup
+  idle
+  busy
+}
+
+// These go from best to worst.
+pub table Grade | letter: Str {
+  a             | "A"
+  b             | "B"
+  c             | "C"
+  d             | "D"
+  f             | "F"
+}
+
+pub fn Grade.is_worse_than(self, other: Grade) -> Bool { Int(self) > Int(other) }
+
+// Each fault's grade is the best that a shutdown with that fault can get.
+pub table Fault | grade: Grade {
+  hung          | :f
+  crashed       | :f
+  survivors     | :d
+  locks         | :d
+  bad_status    | :c
+  cut_off       | :c
+  litter        | :c
+  slow          | :b
+}
+
+// `hung` means that the grace period ran out, and the tester had to kill the service.
+pub type Exit = status(Int) | signal(Int) | hung
+
+// What the tester asked of a service, how the service exited, and what it left behind.
+pub data Shutdown {
+  phase: Phase,
+  signal: u8,
+  grace: Duration,
+  had_handler: Bool = true,  // whether it was catching or blocking the signal when that was sent
+  exit: Exit = :status(0),
+  took: Duration = 0s,
+  litter: List<Text> = [],
+  locks: List<Text> = [],
+  survivors: List<Text> = [],
+}
+
+// A service may clean up and then raise the signal again, or report it as a shell does, by adding
+// 128. Neither is a fault.
+pub fn Shutdown.has(self, fault: Fault) -> Bool {
+  signal = Int(@signal)
+  match fault {
+    :hung => @exit is :hung
+    :crashed => @exit is :signal(number) and number != signal
+    :survivors => not @survivors.is_empty()
+    :locks => not @locks.is_empty()
+    :bad_status => @exit is :status(code) and code != 0 and code != 128 + signal
+    :cut_off => @phase is :busy and not @had_handler and @exit == :signal(signal)
+    :litter => not @litter.is_empty()
+    :slow => @exit is not :hung and @took > @grace / 2
+  }
+}
+
+// Returns the faults, with the worst first.
+pub fn Shutdown.faults(self) -> List<Fault> {
+  claim every fault: Fault { result.has(fault) == @has(fault) }
+
+  Fault.all.filter(fault => @has(fault))
+}
+
+pub fn Shutdown.grade(self) -> Grade {
+  // It's the grade of the worst fault, or an A if there's none.
+  claim every fault: Fault {
+    if @has(fault) { not fault.grade.is_worse_than(result) }
+  }
+
+  claim result == :a or Fault.all.any(fault => @has(fault) and fault.grade == result)
+
+  // Whatever the scale says, an A is never given for a mess, and a tidy exit always gets one.
+  claim if result == :a {
+    @litter.is_empty() and @locks.is_empty() and @survivors.is_empty()
+  }
+
+  claim if result == :a { @took <= @grace / 2 }
+  claim if result == :a {
+    match @exit {
+      :status(code) => code == 0 or code == 128 + Int(@signal)
+      :signal(number) => number == Int(@signal)
+      :hung => false
+    }
+  }
+
+  claim if @exit == :status(0) and @took <= @grace / 2 {
+    if @litter.is_empty() and @locks.is_empty() and @survivors.is_empty() { result == :a }
+  }
+
+  worst(@faults().map(fault => fault.grade)) else :a
+}
+
+// Returns none if there are no grades, since no evidence isn't a pass.
+pub fn worst(grades: [Grade]) -> Grade? {
+  claim (result is none) == grades.is_empty()
+  claim if result is some(found) {
+    grades.has(found) and every grade in grades { not grade.is_worse_than(found) }
+  }
+
+  grades.max_by(grade => Int(grade))
+}
