@@ -1,0 +1,88 @@
+// Tells litter from the lasting data that the author declared.
+import glob
+
+// A path in the scratch folder, such as data/log, with no leading ./ or trailing slash.
+pub type ScratchPath { pub readonly name: Text }
+
+ScratchPath is Shown {
+  fn text(self) -> Text { @name }
+}
+
+pub ScratchPath is FromText {
+  misfit = "must be a path inside the scratch folder, with no .. or leading /"
+
+  fn read(text: Str) -> ScratchPath? { ScratchPath.parse(text) }
+}
+
+pub fn ScratchPath.parse(text: Str) -> ScratchPath? {
+  names = text.split('/').filter(name => name != "" and name != ".")
+  if text.starts_with("/") or names.is_empty() or names.has("..") { return none }
+  ScratchPath { name: names.join("/") }
+}
+
+// A declaration of lasting data. It's both a pattern and a plain path, so that a file that's really
+// named a[1] is covered by its own name.
+pub type Lasting { pub readonly path: Text, pattern: glob.Pattern }
+
+Lasting is Shown {
+  fn text(self) -> Text { @path }
+}
+
+pub Lasting is FromText {
+  misfit = "must be a path or a pattern inside the scratch folder, with no .. or leading /"
+
+  fn read(text: Str) -> Lasting? { Lasting.parse(text) }
+}
+
+pub fn Lasting.parse(text: Str) -> Lasting? {
+  path = (try ScratchPath.parse(text)).name
+
+  // Without the ./, a pattern would match that name in every folder.
+  pattern = glob.Pattern.read("./{path}", glob.Options {}) catch glob.Error(_) { return none }
+  Lasting { path, pattern }
+}
+
+fn Lasting.names(self, path: Str) -> Bool { path == @path or @pattern.matches(path) }
+
+// Whether it names this path, or a folder that the path is in.
+fn Lasting.covers(self, path: Str) -> Bool {
+  claim result == is_declared(self, path)
+
+  for at in 0..path.size {
+    invariant every end in 0..at { not (path[end] == '/' and @names(path[..end])) }
+
+    if path[at] == '/' and @names(path[..at]) { return true }
+  }
+
+  @names(path)
+}
+
+spec fn is_declared(lasting: Lasting, path: Str) -> Bool {
+  lasting.names(path) or any end in 0..path.size { path[end] == '/' and lasting.names(path[..end]) }
+}
+
+// Returns the folders that lasting data is in, or was declared to be in.
+fn folders_of_lasting_data(paths: [Text], declared: [Lasting]) -> Set<Text> {
+  var folders = Set<Text>()
+  kept = paths.filter(path => declared.any(lasting => lasting.covers(path)))
+  for path in kept + declared.map(lasting => lasting.path) {
+    for at in 0..path.size {
+      if path[at] == '/' { folders.add(path[..at]) }
+    }
+  }
+
+  folders
+}
+
+// Returns the litter among `paths`, which are all the files and folders in the scratch folder.
+pub fn find(paths: [Text], declared: [Lasting]) -> List<Text> {
+  claim every path in result {
+    paths.has(path) and every lasting in declared { not is_declared(lasting, path) }
+  }
+
+  // A name that the author spelled out is safe, whatever it means as a pattern.
+  claim every lasting in declared { not result.has(lasting.path) }
+
+  folders = folders_of_lasting_data(paths, declared)
+  paths.filter(path => not folders.has(path) and not declared.any(lasting => lasting.covers(path)))
+}

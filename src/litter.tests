@@ -1,0 +1,44 @@
+fn declare(patterns: [Str]) -> List<Lasting> {
+  patterns.map(pattern => Lasting.parse(pattern) else panic("the test's patterns are valid"))
+}
+
+fn litter_among(paths: Str, patterns: Str) -> Text {
+  find(paths.words().map(path => copy path), declare(patterns.words().list())).join(" ")
+}
+
+test litter_among {
+  "a.pid tmp tmp/x", ""                      => "a.pid tmp tmp/x"
+  "data data/x data/x/y data2", "data"       => "data2"
+  "data data/x", "./data/"                   => ""
+  "data data/db data/db.tmp", "data/db"      => "data/db.tmp"
+  "data other", "data/db"                    => "other"
+  "a.db .b.db old old/c.db", "*.db"          => "old old/c.db"
+  "a.db empty old old/c.db old/x", "**/*.db" => "empty old/x"
+  "a[1] a[1]/x a1 a2", "a[1]"                => "a2"
+  "log.1 log.1/x lock", "log.* state"        => "lock"
+}
+
+test "a declaration has to be inside the scratch folder" {
+  expect Lasting.parse(each("", ".", "/var/data", "../data", "a/../b", `a\`)) is none
+}
+
+table Name {
+  a
+  b
+  ab
+}
+
+type Names = List<Name> where 1 <= it.size <= 3
+
+fn path_of(names: [Name]) -> Text { names.map(name => name.name).join("/") }
+
+fn is_inside(inner: [Name], outer: [Name]) -> Bool { inner.first_items(outer.size) == outer }
+
+test "litter is what's neither inside nor above a declared path" (
+  files: List<Names>,
+  kept: List<Names>,
+) {
+  expected = files.filter(file => not kept.any(k => is_inside(file, k) or is_inside(k, file)))
+  declared = kept.flat_map(names => declare([path_of(names)]))
+  expect find(files.map(file => path_of(file)), declared) == expected.map(file => path_of(file))
+}
