@@ -1,0 +1,72 @@
+// Follows the descendants of a command through /proc, and kills them.
+//
+// Each command runs below a keeper: the process that tracks a child started with `group: :tree`.
+// The keeper adopts orphans, so a descendant stays below it even if it forks twice and starts a
+// session of its own.
+import unix
+import ./proc { Identity, Stat }
+
+// `members` has the descendants that were alive, or not yet waited for, at the last `refresh`.
+pub type Family { keeper: Identity, pub readonly members: List<Stat> = [] }
+
+// Returns the family of a process that this program has just started below a keeper, or none if
+// that process is gone.
+pub fn Family.of(pid: Int) -> Family? {
+  founder = try proc.stat(pid)
+  keeper = try proc.stat(founder.parent)
+
+  // If the number had been reused, this would be some stranger's parent.
+  if keeper.parent != Process.pid() { return none }
+  Family { keeper: keeper.id, members: [founder] }
+}
+
+pub fn Family.refresh(edit self) { @follow(proc.all(), pid => proc.stat(pid)) }
+
+// Finds the members again. `listing` only suggests where to look, since a number in it may have
+// changed hands while it was being made. `look_up` reads whichever process has a number now.
+fn Family.follow<E>(edit self, listing: [Stat], look_up: fn(Int) -> Stat? fails E) {
+  var children = Map<Int, List<Int>>()
+  for process in listing {
+    children.get_or_insert(process.parent, []).push(process.id.pid)
+  }
+
+  // Known members are kept even if the service has killed its keeper.
+  var found = List<Stat>()
+  for id in [@keeper] + @members.map(member => member.id) {
+    if look_up(id.pid) is some(process) and process.id == id { found.push(process) }
+  }
+
+  var seen = Set.of(found.map(process => process.id)), next = 0
+  while next < found.size {
+    parent = found[next].id
+    next += 1
+    for pid in children.get(parent.pid) else continue {
+      child = look_up(pid) else continue
+      if child.parent != parent.pid or seen.has(child.id) { continue }
+
+      // The parent had its number before the child was read. If it still does, then it had it
+      // throughout, and this is its child and not a stranger's.
+      if look_up(parent.pid)?.id != parent { break }
+      seen.add(child.id)
+      found.push(child)
+    }
+  }
+
+  keeper = @keeper
+  @members = found.filter(process => process.id != keeper)
+}
+
+pub fn Family.living(self) -> List<Stat> { @members.filter(member => member.is_alive()) }
+
+// Sends SIGKILL to each member. The kernel is given the start time along with the number, so a
+// member that has exited since the last `refresh` can't be mistaken for its successor.
+pub fn Family.kill(self) {
+  claim before ProcessControl.signal_exact(pid, started, _) {
+    @members.any(member => member.id == Identity { pid, started })
+  }
+
+  // A failure shows when the caller looks for the members again.
+  for member in @members {
+    _ = ProcessControl.signal_exact(member.id.pid, member.id.started, :kill)
+  }
+}

@@ -1,0 +1,86 @@
+// Reads what Linux's /proc says about processes. A process may exit between any two reads, so each
+// reader has an answer for one that's gone.
+import io
+
+// A process's number is used again after it exits, so it takes the start time too to name one.
+pub data Identity { pid: Int, started: Int }
+
+// A line of /proc/PID/stat.
+pub data Stat {
+  id: Identity,
+  parent: Int,
+  name: Text = "",
+  state: u8 = 'S',
+  session: Int = 0,
+  threads: Int = 1,
+  cpu_time: Duration = 0s,   // its own, and that of the children that it has waited for
+  handled_signals: u64 = 0,  // a bit for each signal that it catches or blocks
+}
+
+// /proc counts time in these units on every processor that Stet builds for.
+const clock_tick = 10ms
+
+// A process whose first thread has exited shows as a zombie while its other threads run on.
+pub fn Stat.is_alive(self) -> Bool { @state is not 'Z' | 'X' or @threads > 1 }
+
+// A blocked signal counts, since that's how a service takes it from sigwait or signalfd.
+pub fn Stat.handles(self, signal: Int) -> Bool { has_signal(@handled_signals, signal) }
+
+fn has_signal(mask: u64, signal: Int) -> Bool {
+  require 1 <= signal <= 64
+
+  ((mask >> (signal - 1)) & 1) == 1
+}
+
+fn parse_stat(line: [u8]) -> Stat? {
+  // A process chooses its own name, which may have spaces and parentheses in it.
+  (pid, some(after_pid)) = line.cut_bytes(" (") else return none
+  (name, some(after_name)) = after_pid.cut_last(')') else return none
+  fields = after_name.words().list()
+
+  var cpu_time = 0s
+  for number in 14..=17 { cpu_time += clock_tick * try stat_field(fields, number) }
+  blocked = try u64.of(try stat_field(fields, 32))
+  caught = try u64.of(try stat_field(fields, 34))
+  Stat {
+    id: Identity { pid: try pid.to_int(), started: try stat_field(fields, 22) },
+    parent: try stat_field(fields, 4),
+    name: name.utf8_lossy(),
+    state: try (try fields.first()).first(),
+    session: try stat_field(fields, 6),
+    threads: try stat_field(fields, 20),
+    cpu_time,
+    handled_signals: blocked | caught,
+  }
+}
+
+// Fields are numbered as in proc(5), where the first one after the name is 3.
+fn stat_field(after_name: [[u8]], number: Int) -> Int? { (try after_name.get(number - 3)).to_int() }
+
+// Whether a read failed because the process has exited, or hides its details from this user.
+fn is_out_of_sight(error: io.Error) -> Bool { error.reason is :missing | :denied }
+
+fn read_if_visible(path: Path) -> List<u8>? {
+  io.read(path) catch e {
+    if is_out_of_sight(e) { return none } else { fail e }
+  }
+}
+
+// Returns the names in a folder that are numbers.
+fn numbers_in(folder: Path) -> List<Int> {
+  names = io.list_names(folder) catch e {
+    if is_out_of_sight(e) { return [] } else { fail e }
+  }
+
+  names.filter_map(name => name.to_int())
+}
+
+fn read_stat(path: Path) -> Stat? {
+  parse_stat(try read_if_visible(path)) else fail io.error(path, :invalid)
+}
+
+// Returns whichever process has this number now.
+pub fn stat(pid: Int) -> Stat? { read_stat("/proc/{pid}/stat") }
+
+// Returns every process. They're read one at a time, so the list isn't true of any one instant.
+pub fn all() -> List<Stat> { numbers_in("/proc").filter_map(pid => stat(pid)) }

@@ -1,0 +1,30 @@
+const stat_line = "2557 (a) R 1 (b) S 2556 2557 1522 0 -1 4194304 72 77 0 1 1 2 3 4 20 0 3 0 22799 2654208 362 18446744073709551615 94299117375488 94299117452217 140722236806352 0 0 0 16384 4 65538 1 0 0 17 0 0 0 0 0 0 94299117481520 94299117486656 94299979452416 1 1 1 1 0\n"
+
+test "a process can't forge its parent with its name" {
+  expect parse_stat(stat_line) == Stat {
+    id: Identity { pid: 2557, started: 22799 },
+    parent: 2556,
+    name: "a) R 1 (b",
+    state: 'S',
+    session: 1522,
+    threads: 3,
+    cpu_time: 100ms,
+    handled_signals: 0x14002,
+  }
+}
+
+test "a caught or a blocked signal is handled, and an ignored one isn't" {
+  process = parse_stat(stat_line) else panic("the line is valid")
+  expect process.handles(2) and process.handles(15)
+  expect not process.handles(1) and not process.handles(3)
+}
+
+test "a line that's cut short isn't read" {
+  expect parse_stat(stat_line.first_bytes(each(0, 5, 20, 100))) is none
+}
+
+test "a zombie is alive only while it has other threads" {
+  zombie = Stat { id: Identity { pid: 5, started: 0 }, parent: 1, state: 'Z' }
+  expect not zombie.is_alive()
+  expect Stat { ..zombie, threads: 2 }.is_alive()
+}
