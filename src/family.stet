@@ -6,8 +6,16 @@
 import unix
 import ./proc { Identity, Stat }
 
-// `members` has the descendants that were alive, or not yet waited for, at the last `refresh`.
-pub type Family { keeper: Identity, pub readonly members: List<Stat> = [] }
+// The founder is the command's own process. `members` has it and its descendants, as of the last
+// `refresh`.
+pub type Family {
+  keeper: Identity? = none,
+  founder: Identity? = none,
+  pub readonly members: List<Stat> = [],
+}
+
+// The family of a command that had ended before the tester could look at it.
+pub fn Family.extinct() -> Family { Family {} }
 
 // Returns the family of a process that this program has just started below a keeper, or none if
 // that process is gone.
@@ -17,7 +25,14 @@ pub fn Family.of(pid: Int) -> Family? {
 
   // If the number had been reused, this would be some stranger's parent.
   if keeper.parent != Process.pid() { return none }
-  Family { keeper: keeper.id, members: [founder] }
+  Family { keeper: keeper.id, founder: founder.id, members: [founder] }
+}
+
+// Reads the founder afresh, and returns none once it has exited.
+pub fn Family.living_founder(self) -> Stat? {
+  id = try @founder
+  process = try proc.stat(id.pid)
+  if process.id == id and process.is_alive() { process } else { none }
 }
 
 pub fn Family.refresh(edit self) { @follow(proc.all(), pid => proc.stat(pid)) }
@@ -32,7 +47,9 @@ fn Family.follow<E>(edit self, listing: [Stat], look_up: fn(Int) -> Stat? fails 
 
   // Known members are kept even if the service has killed its keeper.
   var found = List<Stat>()
-  for id in [@keeper] + @members.map(member => member.id) {
+  var known = @members.map(member => member.id)
+  if @keeper is some(keeper) { known.push(keeper) }
+  for id in known {
     if look_up(id.pid) is some(process) and process.id == id { found.push(process) }
   }
 
@@ -52,21 +69,30 @@ fn Family.follow<E>(edit self, listing: [Stat], look_up: fn(Int) -> Stat? fails 
     }
   }
 
-  keeper = @keeper
-  @members = found.filter(process => process.id != keeper)
+  @members = found.filter(process => process.id != @keeper)
 }
 
 pub fn Family.living(self) -> List<Stat> { @members.filter(member => member.is_alive()) }
 
-// Sends SIGKILL to each member. The kernel is given the start time along with the number, so a
-// member that has exited since the last `refresh` can't be mistaken for its successor.
+// The kernel is given the start time along with the number, so a process that has exited can't be
+// mistaken for its successor. Returns whether the signal was sent.
+fn send(id: Identity, signal: unix.SignalKind) -> Bool {
+  ProcessControl.signal_exact(id.pid, id.started, signal) is :done
+}
+
+pub fn Family.signal_founder(self, signal: unix.SignalKind) -> Bool {
+  claim before ProcessControl.signal_exact(pid, started, _) {
+    @founder == Identity { pid, started }
+  }
+
+  @founder is some(id) and send(id, signal)
+}
+
+// A member that can't be killed is still there at the next `refresh`.
 pub fn Family.kill(self) {
   claim before ProcessControl.signal_exact(pid, started, _) {
     @members.any(member => member.id == Identity { pid, started })
   }
 
-  // A failure shows when the caller looks for the members again.
-  for member in @members {
-    _ = ProcessControl.signal_exact(member.id.pid, member.id.started, :kill)
-  }
+  for member in @members { _ = send(member.id, :kill) }
 }

@@ -1,0 +1,105 @@
+// Runs one of the author's commands in a process group of its own, and clears away all that it
+// starts.
+import error
+import exec
+import net
+import tasks
+import ./family { Family }
+import ./grading { Exit }
+import ./output { Output }
+
+// How long a process gets to disappear after SIGKILL.
+const kill_wait = 10s
+
+// The most that a pipe can hold, unless root has raised the system's limit.
+const pipe_capacity = 1 << 20
+
+pub type Job {
+  child: exec.Child,
+  pipe: net.ConnId,
+  pub family: Family,
+  pub readonly output: Output,
+}
+
+// Starts `words` in `folder`, with `variables` added to the environment.
+pub fn Job.start(
+  words: [Text],
+  folder: Path?,
+  variables: [exec.Variable],
+  take awaited_output: Text? = none,
+) -> Job {
+  require not words.is_empty()
+
+  // The keeper waits forever, so that the tester sees the survivors before anything kills them.
+  options = exec.Start {
+    output: :pipe,
+    error: :same_as_output,
+    group: :tree(forever),
+    folder,
+    env: copy variables,
+  }
+
+  child = match exec.start(exec.any_program(words[0], words[1..]), options) {
+    :started(started) => started
+    :not_runnable => fail error.other("can't run {words[0]}: it isn't a program")
+    :failed(cause) => fail error.other("can't run {words[0]}: {cause}")
+  }
+
+  pipe = Exec.stream(child, :output) else panic("the output is a pipe")
+  family = find_family(child)
+  Job { child, pipe, family, output: Output.new(awaited_output) }
+}
+
+fn find_family(child: exec.Child) -> Family {
+  if Family.of(Exec.pid(child)) is some(family) and not Exec.has_ended(child) { return family }
+
+  // That's normal for a quick command, but otherwise its leftovers would go unseen.
+  if tasks.limit_waits(kill_wait, () => Exec.wait_without_reaping(child)) is not :exited {
+    fail error.other("can't follow the command's processes in /proc")
+  }
+
+  Family.extinct()
+}
+
+// Reads what the command has printed so far, without waiting. Returns whether there was anything.
+pub fn Job.read_output(edit self) -> Bool {
+  var chunk = List<u8>()
+  while Net.read_some(@pipe, edit chunk, pipe_capacity - chunk.size) is :ok(count) and count > 0 {}
+  if not chunk.is_empty() { @output.add(chunk) }
+  not chunk.is_empty()
+}
+
+// Whether the command and everything that it started have exited.
+pub fn Job.has_ended(self) -> Bool { Exec.has_ended(@child) }
+
+// Kills whatever is left, and returns how the command's own process ended. Returns none if the job
+// had been swept already.
+pub fn Job.sweep(edit self) -> Exit? {
+  tasks.uncanceled(forever, () => {
+    @kill_family()
+
+    // A process that keeps forking and exiting can outrun a scan of /proc, but not its keeper.
+    if not @has_ended() { _ = Exec.signal(@child, :kill, true) }
+    _ = @read_output()
+    match tasks.limit_waits(kill_wait, () => exec.wait_for_end(@child)) {
+      :exited(code) => some(Exit.status(code))
+      :killed(signal) => some(Exit.signal(signal))
+      :gone => none
+      :timed_out => fail error.other("the command's processes couldn't all be killed")
+    }
+  })
+}
+
+fn Job.kill_family(edit self) {
+  deadline = Clock.monotonic() + kill_wait
+  loop {
+    @family.refresh()
+    survivor = @family.living().first() else return
+    if Clock.monotonic() > deadline {
+      fail error.other("process {survivor.id.pid} ({survivor.name}) couldn't be killed")
+    }
+
+    @family.kill()
+    _ = tasks.sleep(1ms)
+  }
+}

@@ -1,0 +1,52 @@
+// The command line.
+import cli
+import unix
+import ./litter { ScratchPath }
+
+// Tells a service to stop while it's starting, idle and busy, and grades how it exits.
+pub data Options {
+  ready: Sign,  // how to tell that the service is ready: output:TEXT or file:PATH
+  signal: StopSignal = :term,  // the signal that tells it to stop
+  grace: Wait = 5s,  // how long it has to exit before it's killed
+  patience: Wait = 10s,  // how long to wait for it to be ready, quiet or busy
+  command: Words,  // the service and its arguments, after --. It starts in an empty folder
+}
+
+pub Options is cli.Cli {
+  ready as "--ready SIGN", signal as "--signal", command as "SERVICE"
+}
+
+type Wait = Duration where it > 0s, "must be longer than 0s"
+type Words = List<Text> where it.size > 0
+
+pub table StopSignal | kind: unix.SignalKind {
+  term               | :term
+  int                | :int
+  hup                | :hup
+  quit               | :quit
+}
+
+// A sign that a service is ready. Each can be read without the service's help, so that it can be
+// read while the service is paused.
+pub type Sign = output(Text) | file(ScratchPath)
+
+pub Sign is Shown {
+  fn text(self) -> Text {
+    match self {
+      :output(text) => "output:{text}"
+      :file(path) => "file:{path}"
+    }
+  }
+}
+
+pub Sign is FromText {
+  misfit = "must be output:TEXT, or file:PATH with a path inside the scratch folder"
+
+  fn read(text: Str) -> Sign? {
+    match text.cut(':') {
+      ("output", some(awaited)) if not awaited.is_empty() => :output(awaited)
+      ("file", some(path)) => :file(try ScratchPath.parse(path))
+      else => none
+    }
+  }
+}

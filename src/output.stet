@@ -1,0 +1,40 @@
+// Watches what a command prints, and keeps only the end of it.
+import printf
+
+const kept_bytes = 4096
+
+pub type Output { awaited: Text?, pub readonly has_awaited: Bool = false, tail: List<u8> = [] }
+
+pub fn Output.new(take awaited: Text?) -> Output { Output { awaited } }
+
+pub fn Output.add(edit self, chunk: [u8]) {
+  @tail.extend(chunk)
+  if @awaited is some(text) and @tail.contains(text) { @has_awaited = true }
+
+  // What's kept has to be long enough for the awaited text to be found across two chunks.
+  @tail = copy @tail.last_items(max(kept_bytes, @awaited?.size else 0))
+}
+
+// Returns the last few lines that aren't blank, made safe to show in a terminal.
+pub fn Output.last_lines(self) -> List<Text> {
+  text = @tail.utf8_lossy()
+  lines = text.lines().filter(line => not line.is_blank())
+  lines.last_items(3).map(line => printf.replace_control_chars(line.first_bytes(200)))
+}
+
+test "the awaited text is found wherever the chunks are cut, and isn't forgotten" {
+  var output = Output.new("is ready")
+  printed = "noise ".repeat(1000) + "it is ready\n"
+  cut = printed.size - each(2..12)
+  output.add(printed[..cut])
+  expect not output.has_awaited
+  output.add(printed[cut..])
+  output.add("noise ".repeat(1000))
+  expect output.has_awaited
+}
+
+test "the last lines can't control the terminal" {
+  var output = Output.new(none)
+  output.add("a\nb\n\nc\nd\u{1b}[2J\n")
+  expect output.last_lines() == ["b", "c", "d\u{fffd}[2J"]
+}

@@ -1,0 +1,103 @@
+// One run of the service, in a scratch folder of its own.
+import error
+import exec
+import io
+import tasks
+import ./job { Job }
+import ./litter { ScratchPath }
+import ./options { Options }
+
+// How often the tester looks at a service that it's waiting for.
+pub const poll_interval = 2ms
+
+pub type Service {
+  pub readonly options: Options,
+  pub readonly scratch: Path,
+  pub job: Job,
+  launched: MonotonicTime,
+  was_ready: Bool = false,
+}
+
+// Launches the service and calls `use`. However that ends, the service's processes and its folder
+// are gone afterward.
+pub fn with_service<T: Owned, E>(options: Options, use: fn(edit Service) -> T fails E) -> T {
+  io.with_temp_folder(scratch => {
+    var service = launch(options, scratch)
+    outcome = use(edit service) catch e {
+      service.sweep()
+      fail e
+    }
+
+    service.sweep()
+    outcome
+  })
+}
+
+fn launch(options: Options, scratch: Path) -> Service {
+  // The author means ./service from where the tester was run, and not from the scratch folder.
+  var words: List<Text> = options.command
+  if words[0].has('/') and not words[0].starts_with("/") {
+    words[0] = "{io.real_path(".")}/{words[0]}"
+  }
+
+  folder = io.real_path(scratch)
+  variables = [
+    exec.Variable { name: "SCRATCH", value: folder },
+    exec.Variable { name: "TMPDIR", value: folder },
+  ]
+
+  awaited: Text? = if options.ready is :output(text) { text } else { none }
+  job = Job.start(words, scratch, variables, awaited)
+  Service { options, scratch, job, launched: Clock.monotonic() }
+}
+
+fn Service.sweep(edit self) { _ = @job.sweep() }
+
+pub fn Service.age(self) -> Duration { Clock.monotonic() - @launched }
+
+// Whether its main process is still running.
+pub fn Service.is_running(self) -> Bool { @job.family.living_founder() is not none }
+
+// Lets time pass, and keeps reading the output, so that a full pipe doesn't hold the service up.
+pub fn Service.wait(edit self, time: Duration) {
+  deadline = Clock.monotonic() + time
+  while Clock.monotonic() < deadline {
+    nap = if @job.read_output() { 0s } else { min(deadline - Clock.monotonic(), 500us) }
+    if tasks.sleep(nap) is not :woke { fail error.other("interrupted") }
+  }
+}
+
+// Whether it has ever shown its sign of being ready.
+pub fn Service.has_been_ready(edit self) -> Bool {
+  _ = @job.read_output()
+  if not @was_ready {
+    @was_ready = match @options.ready {
+      :output(_) => @job.output.has_awaited
+      :file(path) => @has_file(path)
+    }
+  }
+
+  @was_ready
+}
+
+fn Service.has_file(self, path: ScratchPath) -> Bool {
+  inside = @scratch.inside(path.name) else panic("a ScratchPath stays inside its folder")
+  io.stat_no_follow(inside) is not none
+}
+
+// Returns whether its main process exited within that time.
+pub fn Service.wait_for_exit(edit self, limit: Duration) -> Bool {
+  deadline = Clock.monotonic() + limit
+  while @is_running() {
+    if Clock.monotonic() >= deadline { return false }
+    @wait(poll_interval)
+  }
+
+  true
+}
+
+// Stops a run that won't be graded. It's asked first, since killing it could leave something
+// outside its folder that would spoil the next trial.
+pub fn Service.dismiss(edit self) {
+  if @job.family.signal_founder(@options.signal.kind) { _ = @wait_for_exit(@options.grace) }
+}

@@ -1,0 +1,36 @@
+# Shared by the scripts here, each of which runs the built program, $PROGRAM, in an empty folder.
+samples=$(cd "$(dirname "$0")/../samples" && pwd)
+
+# Every scratch folder goes in here, which also marks the processes that the tester starts.
+mkdir scratch
+export TMPDIR="$PWD/scratch"
+
+fail() {
+  echo "$*"
+  cat out err
+  exit 1
+}
+
+# Prints the numbers of the processes that are running with a scratch folder of this script's.
+leftovers() {
+  grep -lsF "SCRATCH=$(cd scratch && pwd -P)/" /proc/[0-9]*/environ | cut -d/ -f3
+}
+
+expect_nothing_left() {
+  [ -z "$(leftovers)" ] || fail "processes were left running: $(leftovers)"
+  [ -z "$(ls -A scratch)" ] || fail "scratch folders were left: $(ls -A scratch)"
+}
+
+# card CODE ARGUMENTS... runs the tester, saves what it prints in `out` and `err`, and checks that
+# it exits with CODE and leaves nothing behind.
+card() {
+  expected=$1
+  shift
+  code=0
+  "$PROGRAM" "$@" > out 2> err || code=$?
+  [ "$code" = "$expected" ] || fail "$*: expected exit code $expected, but got $code"
+  expect_nothing_left
+}
+
+expect_line() { grep -qE -- "$2" "$1" || fail "expected a line like '$2' in $1"; }
+expect_no_line() { ! grep -qE -- "$2" "$1" || fail "expected no line like '$2' in $1"; }
