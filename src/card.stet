@@ -1,0 +1,81 @@
+// What the trials showed, and the grades that they add up to.
+import ./evidence { Evidence }
+import ./grading { Grade, Phase, Shutdown }
+import ./plan { Trial }
+
+// A trial whose signal landed in the phase that it aimed for.
+pub type Hit {
+  pub readonly trial: Trial,
+  pub readonly evidence: Evidence,
+  pub readonly shutdown: Shutdown,
+  pub readonly last_output: List<Text>,
+}
+  claim @evidence.phase == @trial.phase and @shutdown.phase == @trial.phase
+
+pub fn Hit.new(
+  trial: Trial,
+  evidence: Evidence,
+  take shutdown: Shutdown,
+  take last_output: List<Text> = [],
+) -> Hit {
+  proved require evidence.phase == trial.phase and shutdown.phase == trial.phase
+
+  Hit { trial, evidence, shutdown, last_output }
+}
+
+// Why a moment was missed. A wait that used up all the patience isn't made again.
+pub table MissReason | is_retried: Bool | description: Str {
+  already_ready      | true             | "the service was ready before it could be signaled"
+  exited             | true             | "the service exited before it was signaled"
+  never_ready        | false            | "the service didn't get ready"
+  never_seen         | false            | "nothing showed that the service was in this phase"
+}
+
+pub data Miss { reason: MissReason, last_output: List<Text> = [] }
+
+// `untested` has the trials whose every attempt missed, each with its last miss.
+pub data Card { hits: List<Hit> = [], untested: List<(Trial, Miss)> = [], retries: Int = 0 }
+
+// Returns none if the phase is untested.
+pub fn Card.grade(self, phase: Phase) -> Grade? {
+  // Only a trial with evidence of this phase counts, and a good one never hides a bad one.
+  claim (result is none) == not @hits.any(hit => hit.evidence.phase == phase)
+  claim if result is some(grade) {
+    @hits.any(hit => hit.evidence.phase == phase and hit.shutdown.grade() == grade)
+  }
+
+  claim every hit in @hits {
+    if hit.evidence.phase == phase {
+      result is some(grade) and not hit.shutdown.grade().is_worse_than(grade)
+    }
+  }
+
+  grading.worst(@hits_in(phase).map(hit => hit.shutdown.grade()))
+}
+
+pub fn Card.hits_in(self, phase: Phase) -> List<Hit> {
+  @hits.filter(hit => hit.trial.phase == phase)
+}
+
+// Returns the phases that were aimed for, and never hit.
+pub fn Card.untested_phases(self) -> List<Phase> {
+  Phase.all.filter(
+    phase => @grade(phase) is none and @untested.any(((trial, _)) => trial.phase == phase)
+  )
+}
+
+pub table Verdict | exit_code: u8 {
+  passed          | 0
+  failed          | 1
+  incomplete      | 3
+}
+
+pub fn Card.verdict(self) -> Verdict {
+  claim (result == :failed) == @hits.any(hit => hit.shutdown.grade() != :a)
+  claim if result == :passed {
+    every (trial, _) in @untested { @hits.any(hit => hit.evidence.phase == trial.phase) }
+  }
+
+  if @hits.any(hit => hit.shutdown.grade() != :a) { return :failed }
+  if @untested_phases().is_empty() { :passed } else { :incomplete }
+}
