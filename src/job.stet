@@ -9,7 +9,7 @@ import ./grading { Exit }
 import ./output { Output }
 
 // How long a process gets to disappear after SIGKILL.
-const kill_wait = 10s
+pub const kill_wait = 10s
 
 // The most that a pipe can hold, unless root has raised the system's limit.
 const pipe_capacity = 1 << 20

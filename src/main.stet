@@ -5,15 +5,28 @@ import io
 import sockets
 import system
 import tasks
+import ./card { Card }
+import ./grading { Phase }
 import ./options { Options }
+import ./plan
 import ./rehearsal
+import ./trial
 
 // A signal that the tester sends by number always goes with the process's start time.
 claim never uses ProcessControl.signal except [ProcessControl.signal_exact]
 
 fn run(options: Options) -> u8 {
-  Console.print("ready after {rehearsal.time_startup(options)}")
-  0
+  startup_time = rehearsal.time_startup(options)
+  var card = Card {}
+  for planned in plan.trials(Int(options.rounds), startup_time) {
+    trial.run(options, planned.attempts(keeps_moment: false), edit card)
+  }
+
+  for phase in Phase.all {
+    Console.print("{phase.name} {card.grade(phase)?.letter else "untested"}")
+  }
+
+  card.verdict().exit_code
 }
 
 fn complain(message: Str) -> u8 { io.report(2, "report-card: {system.unquoted_line(message)}") }

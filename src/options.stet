@@ -1,22 +1,26 @@
 // The command line.
 import cli
 import unix
-import ./litter { ScratchPath }
+import ./litter { Lasting, ScratchPath }
 
 // Tells a service to stop while it's starting, idle and busy, and grades how it exits.
 pub data Options {
   ready: Sign,  // how to tell that the service is ready: output:TEXT or file:PATH
+  keep: List<Lasting>,  // a file, folder or pattern that's lasting data and not litter
   signal: StopSignal = :term,  // the signal that tells it to stop
   grace: Wait = 5s,  // how long it has to exit before it's killed
+  linger: Wait = 500ms,  // how long its children have to exit after it does
   patience: Wait = 10s,  // how long to wait for it to be ready, quiet or busy
+  rounds: Rounds = 3,  // how many moments to try in each phase
   command: Words,  // the service and its arguments, after --. It starts in an empty folder
 }
 
 pub Options is cli.Cli {
-  ready as "--ready SIGN", signal as "--signal", command as "SERVICE"
+  ready as "--ready SIGN", keep as "--keep PATH", signal as "--signal", command as "SERVICE"
 }
 
 type Wait = Duration where it > 0s, "must be longer than 0s"
+type Rounds = u16 where it > 0, "must be at least 1"
 type Words = List<Text> where it.size > 0
 
 pub table StopSignal | kind: unix.SignalKind {

@@ -84,3 +84,14 @@ pub fn stat(pid: Int) -> Stat? { read_stat("/proc/{pid}/stat") }
 
 // Returns every process. They're read one at a time, so the list isn't true of any one instant.
 pub fn all() -> List<Stat> { numbers_in("/proc").filter_map(pid => stat(pid)) }
+
+pub fn threads(pid: Int) -> List<Stat> {
+  numbers_in("/proc/{pid}/task").filter_map(thread => read_stat("/proc/{pid}/task/{thread}/stat"))
+}
+
+// Returns the process's arguments with spaces between them, or none if it has none to show.
+pub fn command_line(pid: Int) -> Text? {
+  bytes = try read_if_visible("/proc/{pid}/cmdline")
+  line = bytes.utf8_lossy().replace("\u{0}", " ")
+  if line.is_blank() { none } else { copy line.trim() }
+}

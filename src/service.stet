@@ -3,9 +3,11 @@ import error
 import exec
 import io
 import tasks
+import ./evidence { Load, Look, Meter }
 import ./job { Job }
 import ./litter { ScratchPath }
 import ./options { Options }
+import ./proc
 
 // How often the tester looks at a service that it's waiting for.
 pub const poll_interval = 2ms
@@ -16,6 +18,7 @@ pub type Service {
   pub job: Job,
   launched: MonotonicTime,
   was_ready: Bool = false,
+  meter: Meter = Meter.new(),
 }
 
 // Launches the service and calls `use`. However that ends, the service's processes and its folder
@@ -85,6 +88,45 @@ fn Service.has_file(self, path: ScratchPath) -> Bool {
   io.stat_no_follow(inside) is not none
 }
 
+// Measures the load of all its processes. A paused process has none, so this isn't part of `look`.
+pub fn Service.measure_load(edit self) -> Load {
+  if not @has_been_ready() { return :unclear }
+  @job.family.refresh()
+  var cpu_time = 0s
+  for member in @job.family.members { cpu_time += member.cpu_time }
+  is_runnable = @job.family.members.any(member => {
+    proc.threads(member.id.pid).any(thread => thread.state == 'R')
+  })
+
+  @meter.measure(@age(), cpu_time, is_runnable)
+}
+
+pub fn Service.look(edit self, load: Load) -> Look {
+  Look { has_been_ready: @has_been_ready(), load }
+}
+
+// Stops the main process until `resume`, and returns it once all its threads have stopped. Returns
+// none if it exits first, or is stuck in the kernel.
+pub fn Service.pause(edit self) -> proc.Stat? {
+  deadline = Clock.monotonic() + @options.patience
+  if not @job.family.signal_founder(:stop) { return none }
+  while Clock.monotonic() < deadline {
+    main = try @job.family.living_founder()
+    if proc.threads(main.id.pid).all(thread => thread.state is 'T' | 't' | 'Z' | 'X') {
+      return @job.family.living_founder()
+    }
+
+    @wait(100us)
+  }
+
+  none
+}
+
+pub fn Service.resume(self) { _ = @job.family.signal_founder(:cont) }
+
+// Sends the signal that tells it to stop, and returns whether it was still there to get it.
+pub fn Service.tell_to_stop(self) -> Bool { @job.family.signal_founder(@options.signal.kind) }
+
 // Returns whether its main process exited within that time.
 pub fn Service.wait_for_exit(edit self, limit: Duration) -> Bool {
   deadline = Clock.monotonic() + limit
@@ -99,5 +141,10 @@ pub fn Service.wait_for_exit(edit self, limit: Duration) -> Bool {
 // Stops a run that won't be graded. It's asked first, since killing it could leave something
 // outside its folder that would spoil the next trial.
 pub fn Service.dismiss(edit self) {
-  if @job.family.signal_founder(@options.signal.kind) { _ = @wait_for_exit(@options.grace) }
+  if @tell_to_stop() { _ = @wait_for_exit(@options.grace) }
+}
+
+// Kills the main process alone, as a supervisor would once the grace period is over.
+pub fn Service.kill_main(edit self) {
+  if @job.family.signal_founder(:kill) { _ = @wait_for_exit(job.kill_wait) }
 }

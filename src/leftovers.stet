@@ -1,0 +1,47 @@
+// Finds what a service has left behind once its main process is gone.
+import file_details
+import io
+import unix
+import ./proc { Stat }
+import ./service { Service, poll_interval }
+
+// How long to keep looking for a process that the keeper has and /proc doesn't show.
+const search_time = 2s
+
+// Gives the service's children their time to exit, and describes those that are still running.
+pub fn survivors(edit service: Service) -> List<Text> {
+  lingers_until = service.age() + service.options.linger
+  while not service.job.has_ended() and service.age() < lingers_until {
+    service.wait(poll_interval)
+  }
+
+  gives_up_at = service.age() + search_time
+  loop {
+    service.job.family.refresh()
+    living = service.job.family.living()
+    if not living.is_empty() or service.job.has_ended() {
+      return living.map(process => describe(process))
+    }
+
+    if service.age() >= gives_up_at { return ["one that keeps changing its process number"] }
+    service.wait(poll_interval)
+  }
+}
+
+fn describe(process: Stat) -> Text {
+  command = proc.command_line(process.id.pid) else process.name
+  session = if process.session == Process.identity().session { "" } else { ", in another session" }
+  "{command.first_bytes(60)} (pid {process.id.pid}{session})"
+}
+
+// Lists everything in the scratch folder. Each folder is opened up first, since one that the
+// service made private or read-only could otherwise be neither searched nor removed.
+pub fn files(scratch: Path) -> List<io.Entry> {
+  if not io.exists(scratch) { return [] }
+  file_details.chmod(scratch, 0o700)
+  top = io.Folder.open_to_edit(scratch)
+  top.walk(enter: folder => {
+    file_details.set_metadata(top, folder, mode: 0o700)
+    true
+  })
+}

@@ -1,0 +1,138 @@
+// Runs a trial: waits for its moment, signals the service, and records how it shuts down.
+import ./card { Card, Hit, Miss, MissReason }
+import ./evidence { Evidence, Look }
+import ./grading { Exit, Phase, Shutdown }
+import ./leftovers
+import ./litter
+import ./options { Options }
+import ./plan { Trial }
+import ./service { Service, poll_interval, with_service }
+
+type Outcome = hit(Hit) | miss(Miss)
+
+// Makes the attempts in turn until one hits its phase, and adds the result to the card.
+pub fn run(options: Options, attempts: [Trial], edit card: Card) {
+  for index, trial in attempts {
+    match with_service(options, (edit service) => attempt(edit service, trial)) {
+      :hit(hit) => return card.hits.push(hit)
+      :miss(miss) if miss.reason.is_retried and index + 1 < attempts.size => card.retries += 1
+      :miss(miss) => return card.untested.push((attempts[0], miss))
+    }
+  }
+}
+
+fn attempt(edit service: Service, trial: Trial) -> Outcome {
+  landing = signal_at_moment(edit service, trial) catch MissReason(reason) {
+    last_output = service.job.output.last_lines()
+    service.dismiss()
+    return :miss(Miss { reason, last_output })
+  }
+
+  shutdown = watch_shutdown(edit service, trial, landing)
+  :hit(Hit(trial, landing.evidence, shutdown, service.job.output.last_lines()))
+}
+
+// A signal that was sent in the right phase. `age` is the service's age at the time.
+data Landing { evidence: Evidence, had_handler: Bool, age: Duration }
+
+fn signal_at_moment(edit service: Service, trial: Trial) -> Landing {
+  claim if succeeds { result.evidence.phase == trial.phase }
+
+  patience = service.options.patience
+  if trial.phase is not :startup { wait_until_ready(edit service) }
+  wait_for(edit service, trial.phase, service.age() + patience)
+
+  // Looking meanwhile keeps the load up to date, and catches a sign of readiness that comes and
+  // goes.
+  moment = service.age() + trial.delay
+  while service.age() < moment {
+    _ = look_now(edit service)
+    service.wait(min(poll_interval, moment - service.age()))
+  }
+
+  loop {
+    wait_for(edit service, trial.phase, moment + patience)
+    if signal_if_in(edit service, trial.phase) is some(landing) { return landing }
+    if service.age() >= moment + patience { fail MissReason.never_seen }
+  }
+}
+
+fn wait_until_ready(edit service: Service) {
+  while not service.has_been_ready() {
+    if not service.is_running() { fail MissReason.exited }
+    if service.age() >= service.options.patience { fail MissReason.never_ready }
+    service.wait(poll_interval)
+  }
+}
+
+fn look_now(edit service: Service) -> Look {
+  if not service.is_running() { fail MissReason.exited }
+  load = service.measure_load()
+  service.look(load)
+}
+
+// Waits for evidence of the phase. Fails once it's too late for that, or the service's age reaches
+// `deadline`.
+fn wait_for(edit service: Service, phase: Phase, deadline: Duration) {
+  loop {
+    look = look_now(edit service)
+    if look.evidence_for(phase) is not none { return }
+    if phase is :startup { fail MissReason.already_ready }
+    if service.age() >= deadline { fail MissReason.never_seen }
+    service.wait(poll_interval)
+  }
+}
+
+// The service is paused from before the evidence is read until after the signal is sent, so it
+// can't move on to another phase in between.
+fn signal_if_in(edit service: Service, phase: Phase) -> Landing? {
+  claim before Service.tell_to_stop(_) {
+    last Service.pause returned some(_)
+      and last Service.look returned look
+      and look.evidence_for(phase) is not none
+      and not Service.resume called
+  }
+
+  claim before Service.look(_, _) { Service.pause returned some(_) }
+  claim if succeeds and result is some(landing) {
+    Service.tell_to_stop returned true
+      and landing.evidence.phase == phase
+      and last Service.look returned look
+      and look.evidence() == landing.evidence
+  }
+
+  load = service.measure_load()
+  var landing: Landing? = none
+  if service.pause() is some(main)
+      and service.look(load).evidence_for(phase) is some(evidence)
+      and service.tell_to_stop() {
+    had_handler = main.handles(service.options.signal.kind.number)
+    landing = Landing { evidence, had_handler, age: service.age() }
+  }
+
+  service.resume()
+  landing
+}
+
+fn watch_shutdown(edit service: Service, trial: Trial, landing: Landing) -> Shutdown {
+  claim if succeeds { result.phase == trial.phase }
+
+  grace = service.options.grace
+  has_exited = service.wait_for_exit(landing.age + grace - service.age())
+  took = service.age() - landing.age
+  if not has_exited { service.kill_main() }
+
+  survivors = leftovers.survivors(edit service)
+  exit = service.job.sweep() else panic("nothing has swept the service yet")
+  files = leftovers.files(service.scratch)
+  Shutdown {
+    phase: trial.phase,
+    signal: u8(service.options.signal.kind.number),
+    grace,
+    had_handler: landing.had_handler,
+    exit: if has_exited { exit } else { :hung },
+    took,
+    litter: litter.find(files.map(file => file.name), service.options.keep),
+    survivors,
+  }
+}
