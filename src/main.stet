@@ -5,27 +5,42 @@ import io
 import sockets
 import system
 import tasks
+import unix
 import ./card { Card }
-import ./grading { Phase }
 import ./options { Options }
 import ./plan
 import ./rehearsal
+import ./report
 import ./trial
 
 // A signal that the tester sends by number always goes with the process's start time.
 claim never uses ProcessControl.signal except [ProcessControl.signal_exact]
 
-fn run(options: Options) -> u8 {
+fn run_trials(options: Options) -> Card {
   startup_time = rehearsal.time_startup(options)
+  are_chosen = not options.trials.is_empty()
+  trials = if are_chosen { options.trials } else { plan.trials(Int(options.rounds), startup_time) }
+
   var card = Card {}
-  for planned in plan.trials(Int(options.rounds), startup_time) {
-    trial.run(options, planned.attempts(keeps_moment: false), edit card)
+  for index, planned in trials {
+    if Terminal.is_terminal(:error) {
+      io.print_error("trial {index + 1} of {trials.size}: {planned}")
+    }
+
+    trial.run(options, planned.attempts(keeps_moment: are_chosen), edit card)
   }
 
-  for phase in Phase.all {
-    Console.print("{phase.name} {card.grade(phase)?.letter else "untested"}")
-  }
+  card
+}
 
+fn run(options: Options) -> u8 {
+  tester = if Process.program_name() is :ok(name) { name } else { "report-card" }
+  folder = io.real_path(".")
+  card = run_trials(options)
+  text = report.text(card, folder, failed => options.command_to_repeat(tester, failed))
+
+  // An argument that isn't UTF-8 has to be printed as it was given, or it couldn't be repeated.
+  io.write_stdout(system.raw_name_bytes(text))
   card.verdict().exit_code
 }
 

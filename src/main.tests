@@ -20,6 +20,9 @@ test "a wrong command line is refused before anything runs" with scenarios {
     ("--ready output: -- svc", "--ready"),
     ("--ready file:../up -- svc", "--ready"),
     ("--ready output:up --grace 0s -- svc", "--grace"),
+    ("--ready output:up --rounds 0 -- svc", "--rounds"),
+    ("--ready output:up --keep /var/data -- svc", "--keep"),
+    ("--ready output:up --trial soon -- svc", "--trial"),
     ("--ready output:up --signal kill -- svc", "--signal"),
   )
 

@@ -1,7 +1,9 @@
 // The command line.
 import cli
+import shlex
 import unix
 import ./litter { Lasting, ScratchPath }
+import ./plan { Trial }
 
 // Tells a service to stop while it's starting, idle and busy, and grades how it exits.
 pub data Options {
@@ -12,16 +14,43 @@ pub data Options {
   linger: Wait = 500ms,  // how long its children have to exit after it does
   patience: Wait = 10s,  // how long to wait for it to be ready, quiet or busy
   rounds: Rounds = 3,  // how many moments to try in each phase
+  trials: List<Trial>,  // run just this trial, as named in a report
   command: Words,  // the service and its arguments, after --. It starts in an empty folder
 }
 
 pub Options is cli.Cli {
-  ready as "--ready SIGN", keep as "--keep PATH", signal as "--signal", command as "SERVICE"
+  ready as "--ready SIGN",
+  keep as "--keep PATH",
+  signal as "--signal",
+  trials as "--trial TRIAL",
+  command as "SERVICE"
 }
 
 type Wait = Duration where it > 0s, "must be longer than 0s"
 type Rounds = u16 where it > 0, "must be at least 1"
 type Words = List<Text> where it.size > 0
+
+// Returns a shell command that runs just this trial, with everything else as it is in these
+// options. `tester` is this program's name.
+pub fn Options.command_to_repeat(self, tester: Str, trial: Trial) -> Text {
+  defaults = Options { ready: @ready, keep: [], trials: [], command: @command }
+  var words: List<Text> = [
+    shlex.quote(tester),
+    option("trial", "{trial}"),
+    option("ready", "{@ready}"),
+  ]
+  for lasting in @keep { words.push(option("keep", lasting.path)) }
+  if @signal != defaults.signal { words.push(option("signal", @signal.name)) }
+  if @grace != defaults.grace { words.push(option("grace", "{@grace}")) }
+  if @linger != defaults.linger { words.push(option("linger", "{@linger}")) }
+  if @patience != defaults.patience { words.push(option("patience", "{@patience}")) }
+  words.push("--")
+  for word in @command { words.push(shlex.quote(word)) }
+  words.join(" ")
+}
+
+// With the =, a value may begin with a dash.
+fn option(name: Str, value: Str) -> Text { "--{name}={shlex.quote(value)}" }
 
 pub table StopSignal | kind: unix.SignalKind {
   term               | :term

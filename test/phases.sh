@@ -11,3 +11,24 @@ expect_line out '^busy +untested'
 card 1 --rounds 1 --patience 2s --ready output:ready -- "$samples/late-trap.sh"
 expect_line out '^startup +C'
 expect_line out '^idle +A'
+expect_line out 'left 1 stray file: service.pid'
+
+# The report's command repeats the failure, and runs nothing else.
+repeat=$(sed -n 's/^  repeat: //p' out | head -n 1)
+eval "set -- $repeat"
+[ "$1" = "$PROGRAM" ] || fail "the command to repeat a failure begins with $1"
+shift
+card 1 "$@"
+expect_line out '^startup +C +1 of 1'
+expect_line out 'left 1 stray file: service.pid'
+expect_no_line out '^idle'
+
+# A moment that's past the end of startup is retried, and then owned up to.
+card 3 --trial startup:1s --ready output:ready -- "$samples/late-trap.sh"
+expect_line out '^startup +untested +0 of 1'
+expect_line out '3 missed moments retried'
+expect_line out 'was ready before it could be signaled'
+
+# A service that spins is never idle.
+card 3 --trial idle:0s --patience 2s --ready output:ready -- sh -c 'echo ready; while :; do :; done'
+expect_line out '^idle +untested'

@@ -1,0 +1,107 @@
+// Words the report card.
+import printf
+import unicode
+import unix
+import ./card { Card, Hit, Miss }
+import ./grading { Fault, Phase, Shutdown }
+import ./plan { Trial }
+
+// `repeat` returns the command that runs one trial again, from the folder `run_from`.
+pub fn text(card: Card, run_from: Str, repeat: fn(Trial) -> Text) -> Text {
+  var report = grades(card) + "\n{overall(card)}\n"
+  failures = card.hits.filter(hit => hit.shutdown.grade() != :a)
+  if not failures.is_empty() { report.add("\nFailures (repeat them from {run_from})\n") }
+  for hit in failures {
+    report.add("\n{failure(hit)}  repeat: {repeat(hit.trial)}\n")
+  }
+
+  if not card.untested.is_empty() { report.add("\nUntested\n") }
+  for (trial, miss) in card.untested {
+    report.add("\n{moment(trial)}\n  {miss.reason.description}\n{quoted(miss.last_output)}")
+  }
+
+  report
+}
+
+fn grades(card: Card) -> Text {
+  var rows: List<List<Text>> = [["phase", "grade", "counted", "slowest", "evidence"]]
+  for phase in Phase.all {
+    hits = card.hits_in(phase)
+    planned = hits.size + card.untested.count(((trial, _)) => trial.phase == phase)
+    if planned == 0 { continue }
+
+    var evidence = List<Text>()
+    for hit in hits { evidence.push_unique(copy hit.evidence.description) }
+    rows.push([
+      phase.name,
+      card.grade(phase)?.letter else "untested",
+      "{hits.size} of {planned}",
+      hits.map(hit => hit.shutdown.took).max().map(took => in_ms(took)) else "-",
+      evidence.join("; "),
+    ])
+  }
+
+  unicode.format_table(rows, [])
+}
+
+fn overall(card: Card) -> Text {
+  grade = grading.worst(Phase.all.filter_map(phase => card.grade(phase)))
+  untested = card.untested_phases().map(phase => phase.name).join(" and ")
+  var line = match grade {
+    none => "Overall: untested"
+    some(worst) if untested.is_empty() => "Overall: {worst.letter}"
+    some(worst) => "Overall: incomplete, at best {worst.letter}, with {untested} untested"
+  }
+
+  if card.retries > 0 {
+    line.add(" ({card.retries.with_noun("missed moment", "missed moments")} retried)")
+  }
+
+  line
+}
+
+fn failure(hit: Hit) -> Text {
+  var lines = "{hit.shutdown.grade().letter}: {moment(hit.trial)}\n"
+  for fault in hit.shutdown.faults() { lines.add("  {explain(fault, hit.shutdown)}\n") }
+  lines + quoted(hit.last_output)
+}
+
+fn moment(trial: Trial) -> Text { "{trial.phase.name}, {in_ms(trial.delay)} in" }
+
+fn explain(fault: Fault, shutdown: Shutdown) -> Text {
+  match fault {
+    :hung => "was still running after {shutdown.grace}, and had to be killed"
+    :crashed | :bad_status => ending(shutdown)
+    :survivors => "left {listing(shutdown.survivors, "process running", "processes running")}"
+    :locks => "left {listing(shutdown.locks, "lock held", "locks held")}"
+    :cut_off => "{ending(shutdown)} in the middle of its work, with no handler"
+    :litter => "left {listing(shutdown.litter, "stray file", "stray files")}"
+    :slow => "took {in_ms(shutdown.took)}, which is over half of its {shutdown.grace}"
+  }
+}
+
+fn ending(shutdown: Shutdown) -> Text {
+  match shutdown.exit {
+    :status(code) => "exited with status {code}"
+    :signal(number) => "died of {signal_name(number)}"
+    :hung => "didn't exit"
+  }
+}
+
+fn signal_name(number: Int) -> Text {
+  kind = unix.SignalKind.of_number(number) else return "signal {number}"
+  "SIG{kind.name.upper_ascii()}"
+}
+
+const listed_names = 5
+
+// The service chose these names, so they mustn't be able to add a line or control the terminal.
+fn listing(names: [Text], singular: Str, plural: Str) -> Text {
+  shown = names.first_items(listed_names).map(name => printf.replace_control_chars(name))
+  rest = if names.size > shown.size { " and {names.size - shown.size} more" } else { "" }
+  "{names.size.with_noun(singular, plural)}: {shown.join(", ")}{rest}"
+}
+
+fn quoted(lines: [Text]) -> Text { lines.map(line => "  | {line}\n").join("") }
+
+fn in_ms(time: Duration) -> Text { "{time.ms()}ms" }

@@ -1,0 +1,72 @@
+import ./evidence { Evidence }
+
+fn tidy(phase: Phase) -> Shutdown { Shutdown { phase, signal: 15, grace: 1s, took: 12ms } }
+
+fn hit(evidence: Evidence, shutdown: Shutdown) -> Hit {
+  Hit(Trial { phase: evidence.phase, delay: 25ms }, evidence, shutdown, ["bye"])
+}
+
+fn report_of(card: Card) -> Text { text(card, "/home/ann", trial => "card --trial {trial}") }
+
+test "a clean card is just the grades" {
+  expect report_of(Card { hits: [hit(:not_ready, tidy(:startup))] }) == """
+    phase    grade  counted  slowest  evidence
+    startup  A      1 of 1   12ms     it wasn't ready yet
+
+    Overall: A
+
+    """
+}
+
+test "each failure is explained, with a command to repeat it, and each miss is owned up to" {
+  messy = Shutdown {
+    ..tidy(:startup),
+    exit: :signal(11),
+    took: 600ms,
+    litter: ["a\nb", "c", "d", "e", "f", "g", "h"],
+    locks: ["db.lock"],
+    survivors: ["sleep 9 (pid 7)"],
+  }
+
+  card = Card {
+    hits: [
+      hit(:not_ready, messy),
+      hit(:not_ready, Shutdown { ..tidy(:startup), exit: :status(1) }),
+    ],
+    untested: [
+      (Trial { phase: :idle, delay: 0s }, Miss { reason: :exited, last_output: ["oops"] }),
+    ],
+    retries: 3,
+  }
+
+  expect report_of(card) == """
+    phase    grade     counted  slowest  evidence
+    startup  F         2 of 2   600ms    it wasn't ready yet
+    idle     untested  0 of 1   -
+
+    Overall: incomplete, at best F, with idle untested (3 missed moments retried)
+
+    Failures (repeat them from /home/ann)
+
+    F: startup, 25ms in
+      died of SIGSEGV
+      left 1 process running: sleep 9 (pid 7)
+      left 1 lock held: db.lock
+      left 7 stray files: a\u{fffd}b, c, d, e, f and 2 more
+      took 600ms, which is over half of its 1s
+      | bye
+      repeat: card --trial startup:25ms
+
+    C: startup, 25ms in
+      exited with status 1
+      | bye
+      repeat: card --trial startup:25ms
+
+    Untested
+
+    idle, 0ms in
+      the service exited before it was signaled
+      | oops
+
+    """
+}
