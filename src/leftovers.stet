@@ -34,6 +34,25 @@ fn describe(process: Stat) -> Text {
   "{command.first_bytes(60)} (pid {process.id.pid}{session})"
 }
 
+// Describes the file locks that the survivors hold, in the scratch folder or anywhere else. Call it
+// after `survivors`, which finds them.
+pub fn locks(service: Service) -> List<Text> {
+  scratch = "{service.scratch_name}/"
+  var locked = Set<(Int, Int)>(), described = List<Text>()
+  for process in service.job.family.living() {
+    pid = process.id.pid
+    for descriptor in proc.descriptors(pid) {
+      if not proc.holds_lock(pid, descriptor) { continue }
+      file = proc.open_file(pid, descriptor) else continue
+      if not locked.add((file.device, file.inode)) { continue }
+      path = proc.path_of_open_file(pid, descriptor) else "a removed file"
+      described.push("{path.trim_prefix(scratch)} (by pid {pid})")
+    }
+  }
+
+  described
+}
+
 // Lists everything in the scratch folder. Each folder is opened up first, since one that the
 // service made private or read-only could otherwise be neither searched nor removed.
 pub fn files(scratch: Path) -> List<io.Entry> {

@@ -95,3 +95,37 @@ pub fn command_line(pid: Int) -> Text? {
   line = bytes.utf8_lossy().replace("\u{0}", " ")
   if line.is_blank() { none } else { copy line.trim() }
 }
+
+// Returns the numbers of a process's open descriptors.
+pub fn descriptors(pid: Int) -> List<Int> { numbers_in("/proc/{pid}/fd") }
+
+// The kernel makes this link, and it leads to whatever the process has open.
+fn descriptor_link(pid: Int, descriptor: Int) -> Path {
+  link: Path = "/proc/{pid}/fd/{descriptor}"
+  link.any_links()
+}
+
+pub fn open_file(pid: Int, descriptor: Int) -> io.Stat? {
+  io.stat(descriptor_link(pid, descriptor)) catch e {
+    if is_out_of_sight(e) { none } else { fail e }
+  }
+}
+
+// Returns none if the file has been removed.
+pub fn path_of_open_file(pid: Int, descriptor: Int) -> Text? {
+  io.real_path(descriptor_link(pid, descriptor)) catch e {
+    if is_out_of_sight(e) { return none } else { fail e }
+  }
+}
+
+// This asks the descriptor and not /proc/locks, which names the process that took a lock. That one
+// may be long gone, while a child that inherited the descriptor keeps the lock held.
+pub fn holds_lock(pid: Int, descriptor: Int) -> Bool {
+  read_if_visible("/proc/{pid}/fdinfo/{descriptor}") is some(info) and lists_lock(info)
+}
+
+fn lists_lock(fdinfo: [u8]) -> Bool {
+  fdinfo.split('\n').any(line => {
+    line.starts_with("lock:") and ["FLOCK", "POSIX", "OFDLCK"].any(kind => line.contains(kind))
+  })
+}

@@ -28,3 +28,11 @@ test "a zombie is alive only while it has other threads" {
   expect not zombie.is_alive()
   expect Stat { ..zombie, threads: 2 }.is_alive()
 }
+
+test lists_lock {
+  "pos:\t0\nino:\t99\n" => false
+  "ino:\t99\nlock:\t1: FLOCK  ADVISORY  WRITE 2558 fe:00:99 0 EOF\n" => true
+  "ino:\t99\nlock:\t1: POSIX  ADVISORY  READ 2558 fe:00:99 128 128\n" => true
+  "ino:\t99\nlock:\t1: OFDLCK ADVISORY  WRITE -1 fe:00:99 0 EOF\n" => true
+  "ino:\t99\nlock:\t1: LEASE  ACTIVE    READ 2558 fe:00:99 0 EOF\n" => false
+}

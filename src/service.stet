@@ -15,6 +15,7 @@ pub const poll_interval = 2ms
 pub type Service {
   pub readonly options: Options,
   pub readonly scratch: Path,
+  pub readonly scratch_name: Text,  // its absolute path, with no links in it
   pub job: Job,
   launched: MonotonicTime,
   was_ready: Bool = false,
@@ -43,15 +44,15 @@ fn launch(options: Options, scratch: Path) -> Service {
     words[0] = "{io.real_path(".")}/{words[0]}"
   }
 
-  folder = io.real_path(scratch)
+  scratch_name = io.real_path(scratch)
   variables = [
-    exec.Variable { name: "SCRATCH", value: folder },
-    exec.Variable { name: "TMPDIR", value: folder },
+    exec.Variable { name: "SCRATCH", value: scratch_name },
+    exec.Variable { name: "TMPDIR", value: scratch_name },
   ]
 
   awaited: Text? = if options.ready is :output(text) { text } else { none }
   job = Job.start(words, scratch, variables, awaited)
-  Service { options, scratch, job, launched: Clock.monotonic() }
+  Service { options, scratch, scratch_name, job, launched: Clock.monotonic() }
 }
 
 fn Service.sweep(edit self) { _ = @job.sweep() }

@@ -123,6 +123,7 @@ fn watch_shutdown(edit service: Service, trial: Trial, landing: Landing) -> Shut
   if not has_exited { service.kill_main() }
 
   survivors = leftovers.survivors(edit service)
+  locks = leftovers.locks(service)
   exit = service.job.sweep() else panic("nothing has swept the service yet")
   files = leftovers.files(service.scratch)
   Shutdown {
@@ -133,6 +134,7 @@ fn watch_shutdown(edit service: Service, trial: Trial, landing: Landing) -> Shut
     exit: if has_exited { exit } else { :hung },
     took,
     litter: litter.find(files.map(file => file.name), service.options.keep),
+    locks,
     survivors,
   }
 }
