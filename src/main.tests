@@ -18,6 +18,7 @@ test "a wrong command line is refused before anything runs" with scenarios {
     ("--ready output:up", "SERVICE"),
     ("--ready up -- svc", "--ready"),
     ("--ready output: -- svc", "--ready"),
+    ("--ready port:65536 -- svc", "--ready"),
     ("--ready file:../up -- svc", "--ready"),
     ("--ready output:up --grace 0s -- svc", "--grace"),
     ("--ready output:up --rounds 0 -- svc", "--rounds"),

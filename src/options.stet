@@ -7,7 +7,7 @@ import ./plan { Trial }
 
 // Tells a service to stop while it's starting, idle and busy, and grades how it exits.
 pub data Options {
-  ready: Sign,  // how to tell that the service is ready: output:TEXT or file:PATH
+  ready: Sign,  // how to tell that the service is ready: output:TEXT, file:PATH or port:NUMBER
   keep: List<Lasting>,  // a file, folder or pattern that's lasting data and not litter
   signal: StopSignal = :term,  // the signal that tells it to stop
   grace: Wait = 5s,  // how long it has to exit before it's killed
@@ -61,24 +61,27 @@ pub table StopSignal | kind: unix.SignalKind {
 
 // A sign that a service is ready. Each can be read without the service's help, so that it can be
 // read while the service is paused.
-pub type Sign = output(Text) | file(ScratchPath)
+pub type Sign = output(Text) | file(ScratchPath) | tcp_port(TcpPort)
+type TcpPort = Int where 1 <= it <= 65_535
 
 pub Sign is Shown {
   fn text(self) -> Text {
     match self {
       :output(text) => "output:{text}"
       :file(path) => "file:{path}"
+      :tcp_port(number) => "port:{number}"
     }
   }
 }
 
 pub Sign is FromText {
-  misfit = "must be output:TEXT, or file:PATH with a path inside the scratch folder"
+  misfit = "must be output:TEXT, port:NUMBER, or file:PATH with a path inside the scratch folder"
 
   fn read(text: Str) -> Sign? {
     match text.cut(':') {
       ("output", some(awaited)) if not awaited.is_empty() => :output(awaited)
       ("file", some(path)) => :file(try ScratchPath.parse(path))
+      ("port", some(number)) => :tcp_port(try TcpPort.of(try number.to_int()))
       else => none
     }
   }

@@ -1,6 +1,7 @@
 // Reads what Linux's /proc says about processes. A process may exit between any two reads, so each
 // reader has an answer for one that's gone.
 import io
+import unix
 
 // A process's number is used again after it exits, so it takes the start time too to name one.
 pub data Identity { pid: Int, started: Int }
@@ -57,10 +58,16 @@ fn parse_stat(line: [u8]) -> Stat? {
 // Fields are numbered as in proc(5), where the first one after the name is 3.
 fn stat_field(after_name: [[u8]], number: Int) -> Int? { (try after_name.get(number - 3)).to_int() }
 
-// Whether a read failed because the process has exited, or hides its details from this user.
-fn is_out_of_sight(error: io.Error) -> Bool { error.reason is :missing | :denied }
+// ESRCH, which is what a read gets if the process exits after its file has been opened.
+const no_such_process = 3
 
-fn read_if_visible(path: Path) -> List<u8>? {
+// Whether the latest call failed because the process has exited, or hides its details from this
+// user.
+fn is_out_of_sight(error: io.Error) -> Bool {
+  error.reason is :missing | :denied or FileInfo.take_cause(error.reason)?.number == no_such_process
+}
+
+pub fn read_if_visible(path: Path) -> List<u8>? {
   io.read(path) catch e {
     if is_out_of_sight(e) { return none } else { fail e }
   }

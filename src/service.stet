@@ -3,6 +3,7 @@ import error
 import exec
 import io
 import tasks
+import ./connections
 import ./evidence { Load, Look, Meter }
 import ./job { Job }
 import ./litter { ScratchPath }
@@ -78,10 +79,17 @@ pub fn Service.has_been_ready(edit self) -> Bool {
     @was_ready = match @options.ready {
       :output(_) => @job.output.has_awaited
       :file(path) => @has_file(path)
+      :tcp_port(number) => @listens_on(number)
     }
   }
 
   @was_ready
+}
+
+// Another program that listens on the same port doesn't count.
+fn Service.listens_on(edit self, port: Int) -> Bool {
+  @job.family.refresh()
+  connections.listens_on(connections.held_by(@job.family.members), port)
 }
 
 fn Service.has_file(self, path: ScratchPath) -> Bool {
