@@ -27,6 +27,8 @@ pub fn Hit.new(
 pub table MissReason | is_retried: Bool | description: Str {
   already_ready      | true             | "the service was ready before it could be signaled"
   exited             | true             | "the service exited before it was signaled"
+  work_ended         | true             | "the work was over before the service could be caught at it"
+  no_work            | false            | "there's no --work command"
   never_ready        | false            | "the service didn't get ready"
   never_seen         | false            | "nothing showed that the service was in this phase"
 }

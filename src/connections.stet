@@ -65,3 +65,15 @@ fn parse_unix(line: [u8]) -> (Int, Socket)? {
 pub fn listens_on(sockets: Sockets, port: Int) -> Bool {
   sockets.any((_, socket) => socket == :tcp_listener(port))
 }
+
+// Whether the server holds a connection from the client. /proc doesn't say who is at the other end
+// of a Unix socket, so there it's enough that the server has accepted one since it held `before`,
+// and that the client holds one too.
+pub fn is_serving(server: Sockets, client: Sockets, before: Sockets) -> Bool {
+  client_ends = Set.of(client.values())
+  server.any((inode, socket) => match socket {
+    :tcp(local_port, remote_port) => client_ends.has(:tcp(remote_port, local_port))
+    :unix_accepted => not before.has(inode) and client_ends.has(:unix_client)
+    :tcp_listener(_) | :unix_client => false
+  })
+}

@@ -8,6 +8,8 @@ import ./plan { Trial }
 // Tells a service to stop while it's starting, idle and busy, and grades how it exits.
 pub data Options {
   ready: Sign,  // how to tell that the service is ready: output:TEXT, file:PATH or port:NUMBER
+  work: Text?,  // a shell command that makes work. $SCRATCH is the service's folder
+  busy_file: ScratchPath?,  // a file that the service has only while it's busy
   keep: List<Lasting>,  // a file, folder or pattern that's lasting data and not litter
   signal: StopSignal = :term,  // the signal that tells it to stop
   grace: Wait = 5s,  // how long it has to exit before it's killed
@@ -20,6 +22,8 @@ pub data Options {
 
 pub Options is cli.Cli {
   ready as "--ready SIGN",
+  work as "--work COMMAND",
+  busy_file as "--busy-file PATH",
   keep as "--keep PATH",
   signal as "--signal",
   trials as "--trial TRIAL",
@@ -33,12 +37,22 @@ type Words = List<Text> where it.size > 0
 // Returns a shell command that runs just this trial, with everything else as it is in these
 // options. `tester` is this program's name.
 pub fn Options.command_to_repeat(self, tester: Str, trial: Trial) -> Text {
-  defaults = Options { ready: @ready, keep: [], trials: [], command: @command }
+  defaults = Options {
+    ready: @ready,
+    work: none,
+    busy_file: none,
+    keep: [],
+    trials: [],
+    command: @command,
+  }
+
   var words: List<Text> = [
     shlex.quote(tester),
     option("trial", "{trial}"),
     option("ready", "{@ready}"),
   ]
+  if @work is some(work) { words.push(option("work", work)) }
+  if @busy_file is some(path) { words.push(option("busy-file", path.name)) }
   for lasting in @keep { words.push(option("keep", lasting.path)) }
   if @signal != defaults.signal { words.push(option("signal", @signal.name)) }
   if @grace != defaults.grace { words.push(option("grace", "{@grace}")) }

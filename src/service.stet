@@ -3,8 +3,8 @@ import error
 import exec
 import io
 import tasks
-import ./connections
-import ./evidence { Load, Look, Meter }
+import ./connections { Sockets }
+import ./evidence { BusyFile, Load, Look, Meter, Work }
 import ./job { Job }
 import ./litter { ScratchPath }
 import ./options { Options }
@@ -21,7 +21,11 @@ pub type Service {
   launched: MonotonicTime,
   was_ready: Bool = false,
   meter: Meter = Meter.new(),
+  worker: Worker? = none,
 }
+
+// The work command, and how the service was just before that started.
+type Worker { job: Job, look_before: Look, sockets_before: Sockets }
 
 // Launches the service and calls `use`. However that ends, the service's processes and its folder
 // are gone afterward.
@@ -56,7 +60,26 @@ fn launch(options: Options, scratch: Path) -> Service {
   Service { options, scratch, scratch_name, job, launched: Clock.monotonic() }
 }
 
-fn Service.sweep(edit self) { _ = @job.sweep() }
+fn Service.sweep(edit self) {
+  _ = @job.sweep()
+  @stop_work()
+}
+
+// The command runs where the tester was run, so that its own files aren't taken for the service's.
+pub fn Service.start_work(edit self, command: Str, look_before: Look) {
+  sockets_before = connections.held_by(@job.family.members)
+  variables = [exec.Variable { name: "SCRATCH", value: @scratch_name }]
+  job = Job.start(["/bin/sh", "-c", "--", command], none, variables)
+  @worker = Worker { job, look_before, sockets_before }
+}
+
+pub fn Service.stop_work(edit self) {
+  if edit @worker is some(worker) { _ = worker.job.sweep() }
+}
+
+pub fn Service.last_work_output(self) -> List<Text> {
+  if @worker is some(worker) { worker.job.output.last_lines() } else { [] }
+}
 
 pub fn Service.age(self) -> Duration { Clock.monotonic() - @launched }
 
@@ -67,7 +90,9 @@ pub fn Service.is_running(self) -> Bool { @job.family.living_founder() is not no
 pub fn Service.wait(edit self, time: Duration) {
   deadline = Clock.monotonic() + time
   while Clock.monotonic() < deadline {
-    nap = if @job.read_output() { 0s } else { min(deadline - Clock.monotonic(), 500us) }
+    var has_printed = @job.read_output()
+    if edit @worker is some(worker) and worker.job.read_output() { has_printed = true }
+    nap = if has_printed { 0s } else { min(deadline - Clock.monotonic(), 500us) }
     if tasks.sleep(nap) is not :woke { fail error.other("interrupted") }
   }
 }
@@ -111,7 +136,32 @@ pub fn Service.measure_load(edit self) -> Load {
 }
 
 pub fn Service.look(edit self, load: Load) -> Look {
-  Look { has_been_ready: @has_been_ready(), load }
+  busy_file: BusyFile = match @options.busy_file {
+    none => :undeclared
+    some(path) => if @has_file(path) { :present } else { :absent }
+  }
+
+  work = @look_at_work()
+  Look { has_been_ready: @has_been_ready(), load, busy_file, work }
+}
+
+fn Service.look_at_work(edit self) -> Work? {
+  edit worker = @worker else return none
+  worker.job.family.refresh()
+  _ = worker.job.read_output()  // If it has just ended, this says why.
+  client = connections.held_by(worker.job.family.members)
+  is_connected = not client.is_empty()
+    and connections.is_serving(
+      connections.held_by(@job.family.members),
+      client,
+      worker.sockets_before,
+    )
+  Work {
+    is_running: not worker.job.family.living().is_empty(),
+    is_connected,
+    load_before: worker.look_before.load,
+    busy_file_before: worker.look_before.busy_file,
+  }
 }
 
 // Stops the main process until `resume`, and returns it once all its threads have stopped. Returns

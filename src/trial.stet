@@ -13,6 +13,10 @@ type Outcome = hit(Hit) | miss(Miss)
 // Makes the attempts in turn until one hits its phase, and adds the result to the card.
 pub fn run(options: Options, attempts: [Trial], edit card: Card) {
   for index, trial in attempts {
+    if trial.phase is :busy and options.work is none {
+      return card.untested.push((trial, Miss { reason: :no_work }))
+    }
+
     match with_service(options, (edit service) => attempt(edit service, trial)) {
       :hit(hit) => return card.hits.push(hit)
       :miss(miss) if miss.reason.is_retried and index + 1 < attempts.size => card.retries += 1
@@ -23,7 +27,8 @@ pub fn run(options: Options, attempts: [Trial], edit card: Card) {
 
 fn attempt(edit service: Service, trial: Trial) -> Outcome {
   landing = signal_at_moment(edit service, trial) catch MissReason(reason) {
-    last_output = service.job.output.last_lines()
+    work_output = service.last_work_output().map(line => "work: {line}")
+    last_output = service.job.output.last_lines() + work_output
     service.dismiss()
     return :miss(Miss { reason, last_output })
   }
@@ -40,7 +45,8 @@ fn signal_at_moment(edit service: Service, trial: Trial) -> Landing {
 
   patience = service.options.patience
   if trial.phase is not :startup { wait_until_ready(edit service) }
-  wait_for(edit service, trial.phase, service.age() + patience)
+  if trial.phase is :busy { start_work(edit service) }
+  wait_for(edit service, trial.phase, service.age() + patience, was_seen: false)
 
   // Looking meanwhile keeps the load up to date, and catches a sign of readiness that comes and
   // goes.
@@ -51,7 +57,7 @@ fn signal_at_moment(edit service: Service, trial: Trial) -> Landing {
   }
 
   loop {
-    wait_for(edit service, trial.phase, moment + patience)
+    wait_for(edit service, trial.phase, moment + patience, was_seen: true)
     if signal_if_in(edit service, trial.phase) is some(landing) { return landing }
     if service.age() >= moment + patience { fail MissReason.never_seen }
   }
@@ -65,6 +71,20 @@ fn wait_until_ready(edit service: Service) {
   }
 }
 
+// The service gets to settle first, so that a change in it can be put down to the work. One that
+// never does can still be seen to be busy, though not by its load.
+fn start_work(edit service: Service) {
+  command = copy service.options.work else panic("a busy trial isn't attempted without work")
+  wait_for(
+    edit service,
+    :idle,
+    service.age() + service.options.patience,
+    was_seen: false,
+  ) catch MissReason.never_seen {}
+  look = look_now(edit service)
+  service.start_work(command, look)
+}
+
 fn look_now(edit service: Service) -> Look {
   if not service.is_running() { fail MissReason.exited }
   load = service.measure_load()
@@ -73,11 +93,19 @@ fn look_now(edit service: Service) -> Look {
 
 // Waits for evidence of the phase. Fails once it's too late for that, or the service's age reaches
 // `deadline`.
-fn wait_for(edit service: Service, phase: Phase, deadline: Duration) {
+fn wait_for(edit service: Service, phase: Phase, deadline: Duration, was_seen: Bool) {
   loop {
     look = look_now(edit service)
     if look.evidence_for(phase) is not none { return }
     if phase is :startup { fail MissReason.already_ready }
+
+    // A command that only queues a job may end before the busy file appears.
+    if look.work is some(work)
+        and not work.is_running
+        and (was_seen or look.busy_file is :undeclared) {
+      fail MissReason.work_ended
+    }
+
     if service.age() >= deadline { fail MissReason.never_seen }
     service.wait(poll_interval)
   }
@@ -121,6 +149,8 @@ fn watch_shutdown(edit service: Service, trial: Trial, landing: Landing) -> Shut
   has_exited = service.wait_for_exit(landing.age + grace - service.age())
   took = service.age() - landing.age
   if not has_exited { service.kill_main() }
+
+  service.stop_work()
 
   survivors = leftovers.survivors(edit service)
   locks = leftovers.locks(service)

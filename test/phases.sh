@@ -3,14 +3,17 @@
 set -eu
 . "$(dirname "$0")/helpers.sh"
 
-card 3 --rounds 1 --patience 2s --ready output:ready --keep data -- "$samples/tidy.sh"
+card 0 --rounds 1 --ready output:ready --keep data \
+  --work 'touch "$SCRATCH/job"' --busy-file working -- "$samples/tidy.sh"
 expect_line out '^startup +A'
 expect_line out '^idle +A'
-expect_line out '^busy +untested'
+expect_line out '^busy +A .*busy file'
+expect_line out '^Overall: A'
 
-card 1 --rounds 1 --patience 2s --ready output:ready -- "$samples/late-trap.sh"
+card 1 --rounds 1 --ready output:ready -- "$samples/late-trap.sh"
 expect_line out '^startup +C'
 expect_line out '^idle +A'
+expect_line out '^busy +untested'
 expect_line out 'left 1 stray file: service.pid'
 
 # The report's command repeats the failure, and runs nothing else.

@@ -1,0 +1,30 @@
+#!/bin/sh
+# A busy trial counts only when the service itself shows that it's working.
+set -eu
+. "$(dirname "$0")/helpers.sh"
+
+computes_on_request='trap "rm -f job; exit" TERM; echo ready
+  until [ -e job ]; do sleep 0.05; done; while :; do :; done'
+
+under_load() {
+  card "$1" --trial busy:0s --patience "$2" --ready output:ready --work "$3" -- \
+    sh -c "$computes_on_request"
+}
+
+# What the work command leaves running is cleared away, and isn't blamed on the service.
+under_load 0 30s '(setsid sleep 600 &); touch "$SCRATCH/job"'
+expect_line out '^busy +A .*was computing'
+
+under_load 3 2s 'sleep 600'
+expect_line out '^busy +untested'
+expect_line out 'nothing showed that the service was in this phase'
+
+under_load 3 10s 'echo no such queue; exit 1'
+expect_line out '^busy +untested'
+expect_line out '3 missed moments retried'
+expect_line out '\| work: no such queue'
+
+# A busy file that was there all along proves nothing.
+card 3 --trial busy:0s --patience 1s --ready output:ready --work 'sleep 600' --busy-file working -- \
+  sh -c 'touch working; echo ready; exec sleep 600'
+expect_line out '^busy +untested'
