@@ -38,6 +38,7 @@ pub data Shutdown {
   signal: u8,
   grace: Duration,
   had_handler: Bool = true,  // whether it was catching or blocking the signal when that was sent
+  was_signaled_twice: Bool = false,
   exit: Exit = :status(0),
   took: Duration = 0s,
   litter: List<Text> = [],

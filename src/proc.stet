@@ -96,6 +96,19 @@ pub fn threads(pid: Int) -> List<Stat> {
   numbers_in("/proc/{pid}/task").filter_map(thread => read_stat("/proc/{pid}/task/{thread}/stat"))
 }
 
+// Whether the process has been sent this signal and has yet to take it.
+pub fn is_pending(pid: Int, signal: Int) -> Bool {
+  path: Path = "/proc/{pid}/status"
+  status = read_if_visible(path) else return false
+  has_signal(pending_signals(status) else fail io.error(path, :invalid), signal)
+}
+
+// Returns the mask of signals 1 to 32. It's empty if the process is too far gone to have one.
+fn pending_signals(status: [u8]) -> u64? {
+  line = status.split('\n').first_where(line => line.starts_with("ShdPnd:")) else return 0
+  u64.of(try line.last_items(8).parse_digits(16))
+}
+
 // Returns the process's arguments with spaces between them, or none if it has none to show.
 pub fn command_line(pid: Int) -> Text? {
   bytes = try read_if_visible("/proc/{pid}/cmdline")

@@ -36,3 +36,8 @@ test lists_lock {
   "ino:\t99\nlock:\t1: OFDLCK ADVISORY  WRITE -1 fe:00:99 0 EOF\n" => true
   "ino:\t99\nlock:\t1: LEASE  ACTIVE    READ 2558 fe:00:99 0 EOF\n" => false
 }
+
+test pending_signals {
+  "SigPnd:\t0000000000000002\nShdPnd:\t8000000000004000\nSigBlk:\t0\n" => 0x4000
+  "ShdPnd:\tunknown\n" => none
+}

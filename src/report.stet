@@ -24,7 +24,7 @@ pub fn text(card: Card, run_from: Str, repeat: fn(Trial) -> Text) -> Text {
 }
 
 fn grades(card: Card) -> Text {
-  var rows: List<List<Text>> = [["phase", "grade", "counted", "slowest", "evidence"]]
+  var rows: List<List<Text>> = [["phase", "grade", "counted", "twice", "slowest", "evidence"]]
   for phase in Phase.all {
     hits = card.hits_in(phase)
     planned = hits.size + card.untested.count(((trial, _)) => trial.phase == phase)
@@ -36,6 +36,7 @@ fn grades(card: Card) -> Text {
       phase.name,
       card.grade(phase)?.letter else "untested",
       "{hits.size} of {planned}",
+      "{hits.count(hit => hit.shutdown.was_signaled_twice)}",
       hits.map(hit => hit.shutdown.took).max().map(took => in_ms(took)) else "-",
       evidence.join("; "),
     ])
@@ -61,12 +62,21 @@ fn overall(card: Card) -> Text {
 }
 
 fn failure(hit: Hit) -> Text {
-  var lines = "{hit.shutdown.grade().letter}: {moment(hit.trial)}\n"
+  var lines = "{hit.shutdown.grade().letter}: {moment(hit.trial)}{second_signal(hit)}\n"
   for fault in hit.shutdown.faults() { lines.add("  {explain(fault, hit.shutdown)}\n") }
   lines + quoted(hit.last_output)
 }
 
-fn moment(trial: Trial) -> Text { "{trial.phase.name}, {in_ms(trial.delay)} in" }
+fn moment(trial: Trial) -> Text { "{trial.phase.name}, {trial.delay} in" }
+
+fn second_signal(hit: Hit) -> Text {
+  gap = hit.trial.gap else return ""
+  if hit.shutdown.was_signaled_twice {
+    ", and again {gap} later"
+  } else {
+    ", with no chance for a second signal"
+  }
+}
 
 fn explain(fault: Fault, shutdown: Shutdown) -> Text {
   match fault {

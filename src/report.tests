@@ -10,8 +10,8 @@ fn report_of(card: Card) -> Text { text(card, "/home/ann", trial => "card --tria
 
 test "a clean card is just the grades" {
   expect report_of(Card { hits: [hit(:not_ready, tidy(:startup))] }) == """
-    phase    grade  counted  slowest  evidence
-    startup  A      1 of 1   12ms     it wasn't ready yet
+    phase    grade  counted  twice  slowest  evidence
+    startup  A      1 of 1   0      12ms     it wasn't ready yet
 
     Overall: A
 
@@ -40,9 +40,9 @@ test "each failure is explained, with a command to repeat it, and each miss is o
   }
 
   expect report_of(card) == """
-    phase    grade     counted  slowest  evidence
-    startup  F         2 of 2   600ms    it wasn't ready yet
-    idle     untested  0 of 1   -
+    phase    grade     counted  twice  slowest  evidence
+    startup  F         2 of 2   0      600ms    it wasn't ready yet
+    idle     untested  0 of 1   0      -
 
     Overall: incomplete, at best F, with idle untested (3 missed moments retried)
 
@@ -64,9 +64,17 @@ test "each failure is explained, with a command to repeat it, and each miss is o
 
     Untested
 
-    idle, 0ms in
+    idle, 0s in
       the service exited before it was signaled
       | oops
 
     """
+}
+
+test "a second signal is reported only if it was sent" {
+  was_signaled_twice = each(true, false)
+  shutdown = Shutdown { ..tidy(:idle), exit: :status(1), was_signaled_twice }
+  card = Card { hits: [Hit(Trial { phase: :idle, delay: 0s, gap: 10ms }, :at_rest, shutdown)] }
+  expect report_of(card).contains("C: idle, 0s in, and again 10ms later") == was_signaled_twice
+  expect report_of(card).contains("no chance for a second signal") != was_signaled_twice
 }

@@ -186,12 +186,17 @@ pub fn Service.resume(self) { _ = @job.family.signal_founder(:cont) }
 // Sends the signal that tells it to stop, and returns whether it was still there to get it.
 pub fn Service.tell_to_stop(self) -> Bool { @job.family.signal_founder(@options.signal.kind) }
 
+pub fn Service.has_yet_to_take_signal(self) -> Bool {
+  @job.family.living_founder() is some(main)
+    and proc.is_pending(main.id.pid, @options.signal.kind.number)
+}
+
 // Returns whether its main process exited within that time.
 pub fn Service.wait_for_exit(edit self, limit: Duration) -> Bool {
   deadline = Clock.monotonic() + limit
   while @is_running() {
     if Clock.monotonic() >= deadline { return false }
-    @wait(poll_interval)
+    @wait(min(poll_interval, deadline - Clock.monotonic()))
   }
 
   true

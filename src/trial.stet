@@ -142,11 +142,21 @@ fn signal_if_in(edit service: Service, phase: Phase) -> Landing? {
   landing
 }
 
+// Returns whether the service was still there to get a second signal. The gap starts once it has
+// taken the first, since the kernel would merge two that were waiting together.
+fn signal_again(edit service: Service, gap: Duration, deadline: Duration) -> Bool {
+  while service.has_yet_to_take_signal() and service.age() < deadline { service.wait(100us) }
+  if service.age() + gap >= deadline { return false }
+  not service.wait_for_exit(gap) and service.tell_to_stop()
+}
+
 fn watch_shutdown(edit service: Service, trial: Trial, landing: Landing) -> Shutdown {
   claim if succeeds { result.phase == trial.phase }
 
   grace = service.options.grace
-  has_exited = service.wait_for_exit(landing.age + grace - service.age())
+  deadline = landing.age + grace
+  was_signaled_twice = trial.gap is some(gap) and signal_again(edit service, gap, deadline)
+  has_exited = service.wait_for_exit(deadline - service.age())
   took = service.age() - landing.age
   if not has_exited { service.kill_main() }
 
@@ -161,6 +171,7 @@ fn watch_shutdown(edit service: Service, trial: Trial, landing: Landing) -> Shut
     signal: u8(service.options.signal.kind.number),
     grace,
     had_handler: landing.had_handler,
+    was_signaled_twice,
     exit: if has_exited { exit } else { :hung },
     took,
     litter: litter.find(files.map(file => file.name), service.options.keep),
