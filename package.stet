@@ -5,3 +5,6 @@ limits src/main.stet
   may read anything
   may edit $TMPDIR, /tmp
   may run anything
+  only src/family may use ProcessControl
+  only src/job may use exec.any_program
+  only src/proc may use system.Path.any_links
