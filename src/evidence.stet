@@ -83,7 +83,8 @@ pub type Meter { samples: Deque<Sample> = Deque() }
 pub fn Meter.new() -> Meter { Meter {} }
 
 // Takes the service's age and its total processor time. `is_runnable` says whether any of its
-// threads wants the processor right now, without which a burst that's over would count as work.
+// threads wants the processor right now, without which a burst that's over would count as work, and
+// a service that a crowded machine is starving would count as quiet.
 pub fn Meter.measure(edit self, age: Duration, cpu_time: Duration, is_runnable: Bool) -> Load {
   @samples.push_back(Sample { age, cpu_time })
   while @samples.get(1) is some(second) and age - second.age >= load_window {
@@ -95,6 +96,6 @@ pub fn Meter.measure(edit self, age: Duration, cpu_time: Duration, is_runnable: 
 
   // The total falls when a process exits and takes its time with it.
   if elapsed < load_window or used < 0s { return :unclear }
-  if used <= elapsed / 10 { return :quiet }
+  if used <= elapsed / 10 and not is_runnable { return :quiet }
   if used >= elapsed / 4 and is_runnable { :working } else { :unclear }
 }

@@ -39,6 +39,7 @@ fn load_after(totals: [Int], is_runnable: Bool) -> Load {
 }
 
 test load_after {
+  [0, 0, 10], true               => :unclear
   [0, 0], false                  => :unclear
   [0, 10, 20], false             => :quiet
   [0, 20, 30], true              => :unclear

@@ -46,7 +46,7 @@ fn signal_at_moment(edit service: Service, trial: Trial) -> Landing {
   patience = service.options.patience
   if trial.phase is not :startup { wait_until_ready(edit service) }
   if trial.phase is :busy { start_work(edit service) }
-  wait_for(edit service, trial.phase, service.age() + patience, was_seen: false)
+  _ = wait_for(edit service, trial.phase, service.age() + patience, was_seen: false)
 
   // Looking meanwhile keeps the load up to date, and catches a sign of readiness that comes and
   // goes.
@@ -57,7 +57,7 @@ fn signal_at_moment(edit service: Service, trial: Trial) -> Landing {
   }
 
   loop {
-    wait_for(edit service, trial.phase, moment + patience, was_seen: true)
+    _ = wait_for(edit service, trial.phase, moment + patience, was_seen: true)
     if signal_if_in(edit service, trial.phase) is some(landing) { return landing }
     if service.age() >= moment + patience { fail MissReason.never_seen }
   }
@@ -75,13 +75,11 @@ fn wait_until_ready(edit service: Service) {
 // never does can still be seen to be busy, though not by its load.
 fn start_work(edit service: Service) {
   command = copy service.options.work else panic("a busy trial isn't attempted without work")
-  wait_for(
-    edit service,
-    :idle,
-    service.age() + service.options.patience,
-    was_seen: false,
-  ) catch MissReason.never_seen {}
-  look = look_now(edit service)
+  deadline = service.age() + service.options.patience
+  look = wait_for(edit service, :idle, deadline, was_seen: false) catch MissReason.never_seen {
+    look_now(edit service)
+  }
+
   service.start_work(command, look)
 }
 
@@ -91,12 +89,12 @@ fn look_now(edit service: Service) -> Look {
   service.look(load)
 }
 
-// Waits for evidence of the phase. Fails once it's too late for that, or the service's age reaches
-// `deadline`.
-fn wait_for(edit service: Service, phase: Phase, deadline: Duration, was_seen: Bool) {
+// Waits for a look with evidence of the phase. Fails once it's too late for that, or the service's
+// age reaches `deadline`.
+fn wait_for(edit service: Service, phase: Phase, deadline: Duration, was_seen: Bool) -> Look {
   loop {
     look = look_now(edit service)
-    if look.evidence_for(phase) is not none { return }
+    if look.evidence_for(phase) is not none { return look }
     if phase is :startup { fail MissReason.already_ready }
 
     // A command that only queues a job may end before the busy file appears.
