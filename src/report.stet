@@ -16,11 +16,18 @@ pub fn text(card: Card, run_from: Str, repeat: fn(Trial) -> Text) -> Text {
   }
 
   if not card.untested.is_empty() { report.add("\nUntested\n") }
-  for (trial, miss) in card.untested {
-    report.add("\n{moment(trial)}\n  {miss.reason.description}\n{quoted(miss.last_output)}")
+  for (phase, miss), count in alike_misses(card) {
+    trials = count.with_noun("trial", "trials")
+    report.add("\n{phase.name}, {trials}: {miss.reason.description}\n{quoted(miss.last_output)}")
   }
 
   report
+}
+
+fn alike_misses(card: Card) -> Map<(Phase, Miss), Int> {
+  var counts = Map<(Phase, Miss), Int>()
+  for (trial, miss) in card.untested { counts.increment((trial.phase, miss)) }
+  counts
 }
 
 fn grades(card: Card) -> Text {

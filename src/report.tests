@@ -64,8 +64,7 @@ test "each failure is explained, with a command to repeat it, and each miss is o
 
     Untested
 
-    idle, 0s in
-      the service exited before it was signaled
+    idle, 1 trial: the service exited before it was signaled
       | oops
 
     """

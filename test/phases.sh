@@ -14,6 +14,7 @@ card 1 --rounds 1 --ready output:ready -- "$samples/late-trap.sh"
 expect_line out '^startup +C'
 expect_line out '^idle +A'
 expect_line out '^busy +untested'
+expect_line out "^busy, 2 trials: there's no --work command"
 expect_line out 'left 1 stray file: service.pid'
 
 # The report's command repeats the failure, and runs nothing else.
