@@ -4,9 +4,11 @@ import error
 import exec
 import net
 import tasks
+import unix
 import ./family { Family }
 import ./grading { Exit }
 import ./output { Output }
+import ./proc
 
 // How long a process gets to disappear after SIGKILL.
 pub const kill_wait = 10s
@@ -19,6 +21,23 @@ pub type Job {
   pipe: net.ConnId,
   pub family: Family,
   pub readonly output: Output,
+}
+
+// Has orphans come to this program if a service kills its own keeper, so that `kill_strays` can
+// reach them. That's only safe if this program has no children from before it began, as it may
+// after a shell's exec, since their orphans would come too.
+pub fn adopt_strays() {
+  if proc.all().any(process => process.parent == Process.pid()) { return }
+  if Exec.adopt_orphans() is :failed(cause) { fail error.other("can't adopt orphans: {cause}") }
+}
+
+pub fn kill_strays() {
+  tasks.uncanceled(forever, () => exec.stop_adopted(:kill, 0s)) catch cause {
+    // :invalid means that `adopt_strays` chose not to adopt any.
+    if cause is not :invalid {
+      fail error.other("stray processes couldn't be killed: {cause}")
+    }
+  }
 }
 
 // Starts `words` in `folder`, with `variables` added to the environment.

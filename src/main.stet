@@ -7,6 +7,7 @@ import system
 import tasks
 import unix
 import ./card { Card }
+import ./job
 import ./options { Options }
 import ./plan
 import ./rehearsal
@@ -17,6 +18,7 @@ import ./trial
 claim never uses ProcessControl.signal except [ProcessControl.signal_exact]
 
 fn run_trials(options: Options) -> Card {
+  job.adopt_strays()
   startup_time = rehearsal.time_startup(options)
   are_chosen = not options.trials.is_empty()
   trials = if are_chosen { options.trials } else { plan.trials(Int(options.rounds), startup_time) }

@@ -63,6 +63,7 @@ fn launch(options: Options, scratch: Path) -> Service {
 fn Service.sweep(edit self) {
   _ = @job.sweep()
   @stop_work()
+  job.kill_strays()
 }
 
 // The command runs where the tester was run, so that its own files aren't taken for the service's.

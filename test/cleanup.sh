@@ -60,3 +60,8 @@ signal.signal(signal.SIGTERM, hop)
 print("ready")
 time.sleep(60)'
 expect_line out '^idle +D'
+
+# This one kills the process that would have adopted its orphans.
+card 1 --trial idle:0s --ready output:ready -- sh -c '
+  trap "setsid sleep 60 & kill -KILL $PPID" TERM; echo ready; while :; do sleep 0.05; done'
+expect_line out '^idle +F'
