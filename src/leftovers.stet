@@ -1,6 +1,4 @@
-// Finds what a service has left behind once its main process is gone.
-import file_details
-import io
+// Finds the processes and locks that a service has left behind once its main process is gone.
 import unix
 import ./proc { Stat }
 import ./service { Service, poll_interval }
@@ -51,16 +49,4 @@ pub fn locks(service: Service) -> List<Text> {
   }
 
   described
-}
-
-// Lists everything in the scratch folder. Each folder is opened up first, since one that the
-// service made private or read-only could otherwise be neither searched nor removed.
-pub fn files(scratch: Path) -> List<io.Entry> {
-  if not io.exists(scratch) { return [] }
-  file_details.chmod(scratch, 0o700)
-  top = io.Folder.open_to_edit(scratch)
-  top.walk(enter: folder => {
-    file_details.set_metadata(top, folder, mode: 0o700)
-    true
-  })
 }

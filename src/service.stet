@@ -1,6 +1,7 @@
 // One run of the service, in a scratch folder of its own.
 import error
 import exec
+import file_details
 import io
 import tasks
 import ./connections { Sockets }
@@ -15,7 +16,7 @@ pub const poll_interval = 2ms
 
 pub type Service {
   pub readonly options: Options,
-  pub readonly scratch: Path,
+  scratch: Path,
   pub readonly scratch_name: Text,  // its absolute path, with no links in it
   pub job: Job,
   launched: MonotonicTime,
@@ -64,6 +65,21 @@ fn Service.sweep(edit self) {
   _ = @job.sweep()
   @stop_work()
   job.kill_strays()
+  _ = tasks.uncanceled(forever, () => @files())  // This makes the folder removable.
+}
+
+// Lists everything in the scratch folder. Each folder is opened up first, since one that the
+// service made private or read-only could otherwise be neither searched nor removed.
+pub fn Service.files(self) -> List<Text> {
+  if not io.exists(@scratch) { return [] }
+  file_details.chmod(@scratch, 0o700)
+  top = io.Folder.open_to_edit(@scratch)
+  entries = top.walk(enter: folder => {
+    file_details.set_metadata(top, folder, mode: 0o700)
+    true
+  })
+
+  entries.map(entry => entry.name)
 }
 
 // The command runs where the tester was run, so that its own files aren't taken for the service's.

@@ -163,7 +163,6 @@ fn watch_shutdown(edit service: Service, trial: Trial, landing: Landing) -> Shut
   survivors = leftovers.survivors(edit service)
   locks = leftovers.locks(service)
   exit = service.job.sweep() else panic("nothing has swept the service yet")
-  files = leftovers.files(service.scratch)
   Shutdown {
     phase: trial.phase,
     signal: u8(service.options.signal.kind.number),
@@ -172,7 +171,7 @@ fn watch_shutdown(edit service: Service, trial: Trial, landing: Landing) -> Shut
     was_signaled_twice,
     exit: if has_exited { exit } else { :hung },
     took,
-    litter: litter.find(files.map(file => file.name), service.options.keep),
+    litter: litter.find(service.files(), service.options.keep),
     locks,
     survivors,
   }
