@@ -18,3 +18,30 @@
 5. Nothing that a trial started is still running when the tester ends, even if it started a session
    of its own.
 6. Every failure comes with a command that repeats its trial.
+
+## Other rules
+- An ungraded first run times the startup, and the startup trials are spread over that time. If the
+  service doesn't get ready in that run, or exits, the tester stops with code 2.
+- A run that isn't graded is still sent the signal and given its grace period before it's killed.
+- A moment isn't retried if a wait for it used up `--patience`. A moment from `--trial` is retried
+  with the same delay.
+- If the service exits before its second signal is due, the trial still counts for its phase, and is
+  left out of the report's "twice" column.
+- A phase is graded on the trials that hit it. Its missed ones are listed, and don't fail the run.
+- Without `--work`, the busy phase is untested. The work command's own exit status isn't graded.
+- An open connection from the work command counts as busy, even between requests. For a Unix socket,
+  /proc doesn't name the peer, so a newly accepted one counts while the work command holds any.
+- Only the main process is paused, so a child may finish its work in the instant between the
+  evidence and the signal.
+- Children get `--linger` (500ms) to exit after the main process, and then count as survivors.
+- The work command is killed when the service's main process exits. A file that it put in the
+  scratch folder is litter like any other.
+- A lock is an flock or fcntl lock that a survivor holds, on any file. A lock file that's merely
+  left on disk is litter. The descriptors of a process that hides them from this user aren't seen.
+- A `--keep` pattern starts at the top of the scratch folder. The folders above lasting data aren't
+  litter, but what else is in them is.
+- A failure lists five names of each kind and counts the rest, and quotes the last three lines of
+  the service's output.
+- Scratch folders are removed, lasting data and all. A tester that gets SIGKILL leaves its folder.
+- An interrupted tester clears up, prints no report and ends by that signal.
+- If a process can't be killed within 10 seconds, the tester says so and stops with code 2.
