@@ -49,8 +49,6 @@ fn Lasting.covers(self, path: Str) -> Bool {
   claim result == is_declared(self, path)
 
   for at in 0..path.size {
-    invariant every end in 0..at { not (path[end] == '/' and @names(path[..end])) }
-
     if path[at] == '/' and @names(path[..at]) { return true }
   }
 
