@@ -81,14 +81,15 @@ Proved:
   was found, or if the exit was slow, hung or had a bad status. Finding those is only tested.
 - A phase's grade is that of its worst trial with evidence of that phase, and it has no grade
   without one. The run doesn't pass if a trial got less than an A, or a phase was only ever missed.
-- A trial's first signal is sent only after the service was reported paused and what was then seen
-  of it was evidence of the phase. A running work command is never evidence by itself. Pausing, and
-  reading the output, files, sockets and load, are only tested.
+- A counted trial's first signal is sent only after the service was reported paused and what was
+  then seen of it was evidence of the phase. A running work command is never evidence by itself.
+  Pausing, and reading the output, files, sockets and load, are only tested.
 - A path that `--keep` names or matches, and anything below it, is never called litter. That all the
   rest is called litter is only tested, as is what a pattern matches.
-- A signal that's sent by process number always goes with a start time, so that a successor to that
-  number doesn't get it. Survivors are signaled only if they're on the list of descendants. That no
-  stranger gets on that list is only tested, against a model that reuses numbers in mid-scan.
+- The tester signals a process that it found in /proc only by its number and start time together, so
+  a successor to that number doesn't get the signal. It kills those survivors from its list of
+  descendants. That no stranger gets on that list is only tested, against a model that reuses
+  numbers in mid-scan.
 
 Only tested, on real processes by the scripts in test/ (which need Python, curl and util-linux):
 that survivors are cleared away, even when the tester is interrupted or killed; that second signals
