@@ -32,7 +32,8 @@
 - An open connection from the work command counts as busy, even between requests. For a Unix socket,
   /proc doesn't name the peer, so a newly accepted one counts while the work command holds any.
 - Only the main process is paused, so a child may finish its work in the instant between the
-  evidence and the signal.
+  evidence and the signal, and a child's very short requests may never be caught at all.
+- Without a busy file, the service is paused briefly many times until it's caught at work.
 - Children get `--linger` (500ms) to exit after the main process, and then count as survivors.
 - The work command is killed when the service's main process exits. A file that it put in the
   scratch folder is litter like any other.

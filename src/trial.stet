@@ -46,7 +46,7 @@ fn signal_at_moment(edit service: Service, trial: Trial) -> Landing {
   patience = service.options.patience
   if trial.phase is not :startup { wait_until_ready(edit service) }
   if trial.phase is :busy { start_work(edit service) }
-  _ = wait_for(edit service, trial.phase, service.age() + patience, was_seen: false)
+  _ = wait_for(edit service, trial.phase, service.age() + patience)
 
   // Looking meanwhile keeps the load up to date, and catches a sign of readiness that comes and
   // goes.
@@ -57,9 +57,10 @@ fn signal_at_moment(edit service: Service, trial: Trial) -> Landing {
   }
 
   loop {
-    _ = wait_for(edit service, trial.phase, moment + patience, was_seen: true)
     if signal_if_in(edit service, trial.phase) is some(landing) { return landing }
+    fail_if_over(look_now(edit service), trial.phase, was_seen: true)
     if service.age() >= moment + patience { fail MissReason.never_seen }
+    service.wait(poll_interval)
   }
 }
 
@@ -76,7 +77,7 @@ fn wait_until_ready(edit service: Service) {
 fn start_work(edit service: Service) {
   command = copy service.options.work else panic("a busy trial isn't attempted without work")
   deadline = service.age() + service.options.patience
-  look = wait_for(edit service, :idle, deadline, was_seen: false) catch MissReason.never_seen {
+  look = wait_for(edit service, :idle, deadline) catch MissReason.never_seen {
     look_now(edit service)
   }
 
@@ -89,23 +90,35 @@ fn look_now(edit service: Service) -> Look {
   service.look(load)
 }
 
-// Waits for a look with evidence of the phase. Fails once it's too late for that, or the service's
-// age reaches `deadline`.
-fn wait_for(edit service: Service, phase: Phase, deadline: Duration, was_seen: Bool) -> Look {
+// A quick request is over before both ends of its connection can be found, unless the service is
+// held still meanwhile.
+fn look_while_paused(edit service: Service) -> Look {
+  load = service.measure_load()
+  if service.pause() is none and not service.is_running() { fail MissReason.exited }
+  look = service.look(load)
+  service.resume()
+  look
+}
+
+// Waits for a look with evidence of the phase, until the service's age reaches `deadline`.
+fn wait_for(edit service: Service, phase: Phase, deadline: Duration) -> Look {
+  seeks_connection = phase is :busy and service.options.busy_file is none
   loop {
-    look = look_now(edit service)
+    look = if seeks_connection { look_while_paused(edit service) } else { look_now(edit service) }
     if look.evidence_for(phase) is not none { return look }
-    if phase is :startup { fail MissReason.already_ready }
-
-    // A command that only queues a job may end before the busy file appears.
-    if look.work is some(work)
-        and not work.is_running
-        and (was_seen or look.busy_file is :undeclared) {
-      fail MissReason.work_ended
-    }
-
+    fail_if_over(look, phase, was_seen: false)
     if service.age() >= deadline { fail MissReason.never_seen }
     service.wait(poll_interval)
+  }
+}
+
+// Fails if this look shows that it's too late to catch the service in the phase.
+fn fail_if_over(look: Look, phase: Phase, was_seen: Bool) {
+  if phase is :startup and look.has_been_ready { fail MissReason.already_ready }
+  if look.work is some(work) and not work.is_running {
+    // A command that only queues a job may end before the busy file appears.
+    is_over = look.busy_file is :undeclared or (look.busy_file is :absent and was_seen)
+    if is_over { fail MissReason.work_ended }
   }
 }
 

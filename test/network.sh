@@ -15,6 +15,11 @@ card 1 --trial busy:0s --ready "port:$PORT" --work "curl -sS $URL" -- \
 expect_line out '^busy +C'
 expect_line out 'died of SIGTERM in the middle of its work'
 
+# Each of these requests takes about a millisecond.
+card 1 --trial busy:0s --patience 60s --ready "port:$PORT" --work "while curl -s $URL; do :; done" -- \
+  python3 -m http.server --bind 127.0.0.1 "$PORT"
+expect_line out '^busy +C +1 of 1'
+
 card 1 --trial busy:0s --ready output:ready \
   --work 'curl -sS --unix-socket "$SCRATCH/app.sock" http://localhost/' -- python3 -uc '
 import socket, time
