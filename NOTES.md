@@ -22,6 +22,9 @@
 ## Other rules
 - An ungraded first run times the startup, and the startup trials are spread over that time. If the
   service doesn't get ready in that run, or exits, the tester stops with code 2.
+- A signal that all the service's threads are blocking counts as handled. If SIGCHLD is blocked too,
+  as it is for an instant around a new thread or process, that's so only if the service then sleeps
+  or computes for 50 ms before it dies. A second signal waits until that's known.
 - A run that isn't graded is still sent the signal and given its grace period before it's killed.
 - A moment isn't retried if a wait for it used up `--patience`. A moment from `--trial` is retried
   with the same delay.

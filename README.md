@@ -78,7 +78,8 @@ A trial gets the grade of its worst fault, and a phase that of its worst trial.
 
 Proved:
 - A trial's grade is that of its worst fault. It's never an A if a stray file, a lock or a survivor
-  was found, or if the exit was slow, hung or had a bad status. Finding those is only tested.
+  was found, or if the exit was slow, hung or had a bad status. Finding those is only tested,
+  as is telling whether the service had a handler.
 - A phase's grade is that of its worst trial with evidence of that phase, and it has no grade
   without one. The run doesn't pass if a trial got less than an A, or a phase was only ever missed.
 - A counted trial's first signal is sent only after the service was reported paused and what was

@@ -37,7 +37,7 @@ pub data Shutdown {
   phase: Phase,
   signal: u8,
   grace: Duration,
-  had_handler: Bool = true,  // whether it was catching or blocking the signal when that was sent
+  had_handler: Bool = true,  // whether it was catching the signal, or blocking it on purpose
   was_signaled_twice: Bool = false,
   exit: Exit = :status(0),
   took: Duration = 0s,

@@ -15,7 +15,8 @@ pub data Stat {
   session: Int = 0,
   threads: Int = 1,
   cpu_time: Duration = 0s,   // its own, and that of the children that it has waited for
-  handled_signals: u64 = 0,  // a bit for each signal that it catches or blocks
+  caught_signals: u64 = 0,   // a bit for each signal that has a handler
+  blocked_signals: u64 = 0,  // each thread has its own, and a process shows its first thread's
 }
 
 // /proc counts time in these units on every processor that Stet builds for.
@@ -24,8 +25,8 @@ const clock_tick = 10ms
 // A process whose first thread has exited shows as a zombie while its other threads run on.
 pub fn Stat.is_alive(self) -> Bool { @state is not 'Z' | 'X' or @threads > 1 }
 
-// A blocked signal counts, since that's how a service takes it from sigwait or signalfd.
-pub fn Stat.handles(self, signal: Int) -> Bool { has_signal(@handled_signals, signal) }
+pub fn Stat.catches(self, signal: Int) -> Bool { has_signal(@caught_signals, signal) }
+pub fn Stat.blocks(self, signal: Int) -> Bool { has_signal(@blocked_signals, signal) }
 
 fn has_signal(mask: u64, signal: Int) -> Bool {
   require 1 <= signal <= 64
@@ -41,8 +42,6 @@ fn parse_stat(line: [u8]) -> Stat? {
 
   var cpu_time = 0s
   for number in 14..=17 { cpu_time += clock_tick * try stat_field(fields, number) }
-  blocked = try u64.of(try stat_field(fields, 32))
-  caught = try u64.of(try stat_field(fields, 34))
   Stat {
     id: Identity { pid: try pid.to_int(), started: try stat_field(fields, 22) },
     parent: try stat_field(fields, 4),
@@ -51,7 +50,8 @@ fn parse_stat(line: [u8]) -> Stat? {
     session: try stat_field(fields, 6),
     threads: try stat_field(fields, 20),
     cpu_time,
-    handled_signals: blocked | caught,
+    caught_signals: try u64.of(try stat_field(fields, 34)),
+    blocked_signals: try u64.of(try stat_field(fields, 32)),
   }
 }
 

@@ -9,14 +9,16 @@ test "a process can't forge its parent with its name" {
     session: 1522,
     threads: 3,
     cpu_time: 100ms,
-    handled_signals: 0x14002,
+    caught_signals: 0x10002,
+    blocked_signals: 0x4000,
   }
 }
 
-test "a caught or a blocked signal is handled, and an ignored one isn't" {
+test "caught and blocked signals are told apart, and an ignored one is neither" {
   process = parse_stat(stat_line) else panic("the line is valid")
-  expect process.handles(2) and process.handles(15)
-  expect not process.handles(1) and not process.handles(3)
+  signal = each(1, 2, 3, 15)
+  expect process.catches(signal) == (signal == 2)
+  expect process.blocks(signal) == (signal == 15)
 }
 
 test "a line that's cut short isn't read" {

@@ -181,15 +181,19 @@ fn Service.look_at_work(edit self) -> Work? {
   }
 }
 
+// The main process and its threads, as they were once they had stopped.
+pub data Paused { main: proc.Stat, threads: List<proc.Stat> }
+
 // Stops the main process until `resume`, and returns it once all its threads have stopped. Returns
 // none if it exits first, or is stuck in the kernel.
-pub fn Service.pause(edit self) -> proc.Stat? {
+pub fn Service.pause(edit self) -> Paused? {
   deadline = Clock.monotonic() + @options.patience
   if not @job.family.signal_founder(:stop) { return none }
   while Clock.monotonic() < deadline {
     main = try @job.family.living_founder()
-    if proc.threads(main.id.pid).all(thread => thread.state is 'T' | 't' | 'Z' | 'X') {
-      return @job.family.living_founder()
+    threads = proc.threads(main.id.pid)
+    if threads.all(thread => thread.state is 'T' | 't' | 'Z' | 'X') {
+      return Paused { main: try @job.family.living_founder(), threads }
     }
 
     @wait(100us)

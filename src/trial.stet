@@ -1,12 +1,14 @@
 // Runs a trial: waits for its moment, signals the service, and records how it shuts down.
 import ./card { Card, Hit, Miss, MissReason }
+import ./defense
 import ./evidence { Evidence, Look }
 import ./grading { Exit, Phase, Shutdown }
 import ./leftovers
 import ./litter
 import ./options { Options }
 import ./plan { Trial }
-import ./service { Service, poll_interval, with_service }
+import ./proc
+import ./service { Paused, Service, poll_interval, with_service }
 
 type Outcome = hit(Hit) | miss(Miss)
 
@@ -37,8 +39,8 @@ fn attempt(edit service: Service, trial: Trial) -> Outcome {
   :hit(Hit(trial, landing.evidence, shutdown, service.job.output.last_lines()))
 }
 
-// A signal that was sent in the right phase. `age` is the service's age at the time.
-data Landing { evidence: Evidence, had_handler: Bool, age: Duration }
+// A signal that was sent in the right phase, and the service's state and age at the time.
+data Landing { evidence: Evidence, paused: Paused, age: Duration }
 
 fn signal_at_moment(edit service: Service, trial: Trial) -> Landing {
   claim if succeeds { result.evidence.phase == trial.phase }
@@ -142,15 +144,36 @@ fn signal_if_in(edit service: Service, phase: Phase) -> Landing? {
 
   load = service.measure_load()
   var landing: Landing? = none
-  if service.pause() is some(main)
+  if service.pause() is some(paused)
       and service.look(load).evidence_for(phase) is some(evidence)
       and service.tell_to_stop() {
-    had_handler = main.handles(service.options.signal.kind.number)
-    landing = Landing { evidence, had_handler, age: service.age() }
+    landing = Landing { evidence, paused, age: service.age() }
   }
 
   service.resume()
   landing
+}
+
+// Whether the service was catching the signal that it has just been sent, or blocking it on
+// purpose.
+fn was_defended(edit service: Service, paused: Paused, deadline: Duration) -> Bool {
+  match defense.against(service.options.signal.kind.number, paused.threads) {
+    :absent => false
+    :deliberate => true
+    :unclear => carries_on(edit service, paused.main, deadline)
+  }
+}
+
+fn carries_on(edit service: Service, when_signaled: proc.Stat, deadline: Duration) -> Bool {
+  while service.age() < deadline {
+    // The process is read last, so that a thread that has just died isn't overlooked.
+    threads = proc.threads(when_signaled.id.pid)
+    main = service.job.family.living_founder() else return false
+    if defense.has_carried_on(when_signaled, main, threads) { return true }
+    service.wait(100us)
+  }
+
+  false
 }
 
 // Returns whether the service was still there to get a second signal. The gap starts once it has
@@ -166,6 +189,7 @@ fn watch_shutdown(edit service: Service, trial: Trial, landing: Landing) -> Shut
 
   grace = service.options.grace
   deadline = landing.age + grace
+  had_handler = was_defended(edit service, landing.paused, deadline)
   was_signaled_twice = trial.gap is some(gap) and signal_again(edit service, gap, deadline)
   has_exited = service.wait_for_exit(deadline - service.age())
   took = service.age() - landing.age
@@ -180,7 +204,7 @@ fn watch_shutdown(edit service: Service, trial: Trial, landing: Landing) -> Shut
     phase: trial.phase,
     signal: u8(service.options.signal.kind.number),
     grace,
-    had_handler: landing.had_handler,
+    had_handler,
     was_signaled_twice,
     exit: if has_exited { exit } else { :hung },
     took,
