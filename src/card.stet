@@ -38,6 +38,12 @@ pub data Miss { reason: MissReason, last_output: List<Text> = [] }
 // `untested` has the trials whose every attempt missed, each with its last miss.
 pub data Card { hits: List<Hit> = [], untested: List<(Trial, Miss)> = [], retries: Int = 0 }
 
+// How many trials of this kind are on the card, whether hit or untested.
+pub spec fn Card.count_of(self, phase: Phase, gap: Duration?) -> Int {
+  @hits.count(hit => hit.trial.phase == phase and hit.trial.gap == gap)
+    + @untested.count(((trial, _)) => trial.phase == phase and trial.gap == gap)
+}
+
 // Returns none if the phase is untested.
 pub fn Card.grade(self, phase: Phase) -> Grade? {
   // Only a trial with evidence of this phase counts, and a good one never hides a bad one.

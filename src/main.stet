@@ -7,9 +7,10 @@ import system
 import tasks
 import unix
 import ./card { Card }
+import ./grading { Phase }
 import ./job
 import ./options { Options }
-import ./plan
+import ./plan { Trial }
 import ./rehearsal
 import ./report
 import ./trial
@@ -17,12 +18,34 @@ import ./trial
 // A signal that the tester sends by number always goes with the process's start time.
 claim never uses ProcessControl.signal except [ProcessControl.signal_exact]
 
-fn run_trials(options: Options) -> Card {
-  job.adopt_strays()
+// The service is rehearsed even if the author chose the trials, to see that it starts at all.
+fn choose_trials(options: Options) -> List<Trial> {
+  claim if succeeds and not options.trials.is_empty() { result == options.trials }
+  claim if succeeds and options.trials.is_empty() {
+    last plan.trials(rounds, _) returned planned and rounds == options.rounds and result == planned
+  }
+
   startup_time = rehearsal.time_startup(options)
   are_chosen = not options.trials.is_empty()
-  trials = if are_chosen { options.trials } else { plan.trials(Int(options.rounds), startup_time) }
+  if are_chosen { options.trials } else { plan.trials(Int(options.rounds), startup_time) }
+}
 
+fn run_trials(options: Options, trials: [Trial]) -> Card {
+  // Each trial is on the card once, under its own phase and with its own second signal.
+  claim if succeeds {
+    every phase: Phase, gap: Duration? {
+      result.count_of(phase, gap) == trials.count(each => each.phase == phase and each.gap == gap)
+    }
+  }
+
+  // No shutdown that was watched is left off the card.
+  claim if succeeds {
+    every trial.watch_shutdown(_, _, _) returned shutdown {
+      result.hits.any(hit => hit.shutdown == shutdown)
+    }
+  }
+
+  are_chosen = not options.trials.is_empty()
   var card = Card {}
   for index, planned in trials {
     if Terminal.is_terminal(:error) {
@@ -36,9 +59,18 @@ fn run_trials(options: Options) -> Card {
 }
 
 fn run(options: Options) -> u8 {
+  claim if succeeds {
+    every trial.watch_shutdown(_, _, _) returned shutdown { shutdown.grade() == :a or result == 1 }
+  }
+
+  claim if succeeds {
+    last choose_trials returned trials and run_trials(_, trials) returned _
+  }
+
   tester = if Process.program_name() is :ok(name) { name } else { "report-card" }
   folder = io.real_path(".")
-  card = run_trials(options)
+  job.adopt_strays()
+  card = run_trials(options, choose_trials(options))
   text = report.text(card, folder, failed => options.command_to_repeat(tester, failed))
 
   // An argument that isn't UTF-8 has to be printed as it was given, or it couldn't be repeated.
@@ -64,6 +96,11 @@ fn run_and_explain(options: Options) -> u8 {
 }
 
 fn main() -> u8 {
+  // A good trial never hides a bad one from whoever reads only the exit code.
+  claim every trial.watch_shutdown(_, _, _) returned shutdown {
+    shutdown.grade() == :a or result != 0
+  }
+
   options = cli.read<Options>("report-card") catch e { return cli.report(e) }
   (code, received) = sockets.until_signal([:int, :term, :hup], 60s, () => run_and_explain(options))
   if received is some(signal) { Signals.exit_with_signal(signal) }

@@ -39,9 +39,21 @@ const delay_step = 25ms
 // Each round tries every phase with one signal and with two. The rounds' moments are spread evenly
 // over the time that the service takes to start.
 pub fn trials(rounds: Size, startup_time: Duration) -> List<Trial> {
+  claim every aim: Phase, is_twice: Bool { count_alike(result, aim, is_twice) == rounds }
+
   var planned = List<Trial>()
-  for phase in Phase.all {
+  for done, phase in Phase.all {
+    invariant every aim: Phase, is_twice: Bool {
+      count_alike(planned, aim, is_twice) == if Int(aim) < done { rounds } else { 0 }
+    }
+
+    spec earlier = planned
     for round in 0..rounds {
+      invariant every aim: Phase, is_twice: Bool {
+        count_alike(planned, aim, is_twice)
+          == count_alike(earlier, aim, is_twice) + if aim == phase { round } else { 0 }
+      }
+
       delay = match phase {
         :startup => (startup_time * (2 * round + 1) / (2 * rounds)).round_down(1ms)
         :idle | :busy => delay_step * round
@@ -55,9 +67,19 @@ pub fn trials(rounds: Size, startup_time: Duration) -> List<Trial> {
   planned
 }
 
+spec fn count_alike(planned: [Trial], phase: Phase, is_twice: Bool) -> Int {
+  planned.count(trial => trial.phase == phase and (trial.gap is not none) == is_twice)
+}
+
 // Returns the attempts to make in turn until one hits the phase. A miss usually means that the
 // phase was over, so each aims earlier, unless the author chose the moment.
 pub fn Trial.attempts(self, keeps_moment: Bool) -> List<Trial> {
+  claim result.size == 4 and result[0] == self
+  claim every attempt in result { attempt.phase == @phase and attempt.gap == @gap }
+  claim if keeps_moment {
+    every attempt in result { attempt == self }
+  }
+
   delays = if keeps_moment {
     [@delay; 4]
   } else {

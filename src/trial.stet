@@ -14,9 +14,31 @@ type Outcome = hit(Hit) | miss(Miss)
 
 // Makes the attempts in turn until one hits its phase, and adds the result to the card.
 pub fn run(options: Options, attempts: [Trial], edit card: Card) {
+  proved require not attempts.is_empty()
+
+  // The trial goes on the card once, as a hit or as untested, and what was there stays.
+  claim if succeeds {
+    (card.untested == old card.untested
+        and card.hits.last() is some(hit)
+        and card.hits == old card.hits + [hit]
+        and attempts.has(hit.trial))
+      or (card.hits == old card.hits
+        and card.untested.last() is some((_, miss))
+        and card.untested == old card.untested + [(attempts[0], miss)])
+  }
+
+  // A hit is kept whichever attempt made it, and isn't tried again in the hope of a better one.
+  claim if succeeds {
+    every attempt(_, _) returned outcome {
+      if outcome is :hit(hit) { card.hits == old card.hits + [hit] }
+    }
+  }
+
+  claim before attempt(_, _) { not attempt returned :hit(_) }
+
   for index, trial in attempts {
     if trial.phase is :busy and options.work is none {
-      return card.untested.push((trial, Miss { reason: :no_work }))
+      return card.untested.push((attempts[0], Miss { reason: :no_work }))
     }
 
     match with_service(options, (edit service) => attempt(edit service, trial)) {
@@ -28,6 +50,12 @@ pub fn run(options: Options, attempts: [Trial], edit card: Card) {
 }
 
 fn attempt(edit service: Service, trial: Trial) -> Outcome {
+  // Once the signal has landed the attempt is a hit, however the service then behaves.
+  claim if succeeds { (result is :hit(_)) == signal_at_moment returned _ }
+  claim if succeeds and result is :hit(hit) {
+    hit.trial == trial and last watch_shutdown returned shutdown and hit.shutdown == shutdown
+  }
+
   landing = signal_at_moment(edit service, trial) catch MissReason(reason) {
     work_output = service.last_work_output().map(line => "work: {line}")
     last_output = service.job.output.last_lines() + work_output
