@@ -58,6 +58,10 @@ fn run_trials(options: Options, trials: [Trial]) -> Card {
   card
 }
 
+fn tester_name() -> Text {
+  if Process.program_name() is :ok(name) { name } else { "report-card" }
+}
+
 fn run(options: Options) -> u8 {
   claim if succeeds {
     every trial.watch_shutdown(_, _, _) returned shutdown { shutdown.grade() == :a or result == 1 }
@@ -67,7 +71,18 @@ fn run(options: Options) -> u8 {
     last choose_trials returned trials and run_trials(_, trials) returned _
   }
 
-  tester = if Process.program_name() is :ok(name) { name } else { "report-card" }
+  // Each failure is printed with the command for its own trial, second signal and all.
+  claim if succeeds {
+    last run_trials returned card
+      and last tester_name returned tester
+      and last report.text returned text
+      and io.printed() == system.raw_name_bytes(text)
+      and every hit in card.hits {
+        hit.shutdown.grade() == :a or text.contains(options.command_to_repeat(tester, hit.trial))
+      }
+  }
+
+  tester = tester_name()
   folder = io.real_path(".")
   job.adopt_strays()
   card = run_trials(options, choose_trials(options))

@@ -1,3 +1,5 @@
+import ./grading
+
 fn parsed(line: Str) -> Options {
   words = shlex.split(line) else panic("the line is quoted properly")
   cli.parse<Options>("card", words[1..].map(word => word[..]))
@@ -10,4 +12,59 @@ test "the command to repeat a trial keeps every setting, and quotes it for a she
   command = given.command_to_repeat("./my card", trial)
   expect command == "'./my card' --trial=busy:25ms:1ms {settings} -- sh -c 'echo \"$A\"' --help"
   expect parsed(command).trials == [trial]
+}
+
+// No argument can hold a NUL.
+type Argument = Text where not it.has(0)
+
+// Options, with the paths as text, so that they can be generated and compared.
+data Settings {
+  ready: Argument,
+  work: Argument?,
+  busy_file: Argument?,
+  keep: List<Argument>,
+  signal: StopSignal,
+  waits: (Wait, Wait, Wait),
+  command: List<Argument>,
+}
+
+fn Settings.of(options: Options) -> Settings {
+  Settings {
+    ready: "{options.ready}",
+    work: options.work.map(work => copy work),
+    busy_file: options.busy_file.map(path => copy path.name),
+    keep: options.keep.map(lasting => copy lasting.path),
+    signal: options.signal,
+    waits: (options.grace, options.linger, options.patience),
+    command: options.command.map(word => copy word),
+  }
+}
+
+// Leaves out whatever the command line would refuse.
+fn Settings.options(self, kind_of_sign: Str) -> Options {
+  Options {
+    ready: Sign.read("{kind_of_sign}:{@ready}") else :tcp_port(80),
+    work: @work.map(work => copy work),
+    busy_file: ScratchPath.parse(@busy_file else ""),
+    keep: @keep.filter_map(path => Lasting.parse(path)),
+    signal: @signal,
+    grace: @waits.0,
+    linger: @waits.1,
+    patience: @waits.2,
+    trials: [],
+    command: if @command.is_empty() { ["service"] } else { @command.map(word => copy word) },
+  }
+}
+
+test "the command to repeat any trial reads back as the same settings" (
+  settings: Settings,
+  phase: grading.Phase,
+  delay: u32,
+  gap: u32?,
+) {
+  given = settings.options(each("output", "file", "port"))
+  trial = Trial { phase, delay: 1us * Int(delay), gap: gap.map(micros => 1us * Int(micros)) }
+  read_back = parsed(given.command_to_repeat("card", trial))
+  expect read_back.trials == [trial]
+  expect Settings.of(read_back) == Settings.of(given)
 }

@@ -8,13 +8,57 @@ import ./plan { Trial }
 
 // `repeat` returns the command that runs one trial again, from the folder `run_from`.
 pub fn text(card: Card, run_from: Str, repeat: fn(Trial) -> Text) -> Text {
-  var report = grades(card) + "\n{overall(card)}\n"
-  failures = card.hits.filter(hit => hit.shutdown.grade() != :a)
-  if not failures.is_empty() { report.add("\nFailures (repeat them from {run_from})\n") }
-  for hit in failures {
-    report.add("\n{failure(hit)}  repeat: {repeat(hit.trial)}\n")
+  claim every hit in card.hits {
+    hit.shutdown.grade() == :a or result.contains(repeat(hit.trial))
   }
 
+  summary = grades(card) + "\n{overall(card)}\n"
+  listed = failures(card, run_from, repeat)
+  rest = misses(card)
+  proof keeps_parts(summary, listed, rest)
+  summary + listed + rest
+}
+
+fn failures(card: Card, run_from: Str, repeat: fn(Trial) -> Text) -> Text {
+  claim every hit in card.hits {
+    hit.shutdown.grade() == :a or result.contains(repeat(hit.trial))
+  }
+
+  failed = card.hits.filter(hit => hit.shutdown.grade() != :a)
+  if failed.is_empty() { return "" }
+  var report = "\nFailures (repeat them from {run_from})\n"
+  for done, hit in failed {
+    invariant every earlier in failed[..done] { report.contains(repeat(earlier.trial)) }
+
+    heading = "\n{failure(hit)}  repeat: "
+    command = repeat(hit.trial)
+    entry = heading + command + "\n"
+    proof keeps_parts(heading, command, "\n")
+    proof keeps_parts(report, entry, "")
+    proof keeps_parts("", report, entry)
+    report.add(entry)
+  }
+
+  report
+}
+
+// What's in a text is still there once more has been written on either side of it.
+proof fn keeps_parts(head: [u8], middle: [u8], tail: [u8]) {
+  claim (head + middle + tail).contains(middle)
+  claim every part: Text {
+    if middle.contains(part) { (head + middle + tail).contains(part) }
+  }
+
+  prove appears_at(head + middle + tail, middle, head.size)
+  prove every part: Text {
+    every at in 0..middle.size + 1 {
+      if appears_at(middle, part, at) { appears_at(head + middle + tail, part, head.size + at) }
+    }
+  }
+}
+
+fn misses(card: Card) -> Text {
+  var report = ""
   if not card.untested.is_empty() { report.add("\nUntested\n") }
   for (phase, miss), count in alike_misses(card) {
     trials = count.with_noun("trial", "trials")
