@@ -20,10 +20,21 @@ pub type Service {
   pub readonly scratch_name: Text,  // its absolute path, with no links in it
   pub job: Job,
   launched: MonotonicTime,
-  was_ready: Bool = false,
+  pub readonly was_ready: Bool = false,
   meter: Meter = Meter.new(),
   worker: Worker? = none,
 }
+  // A service that has been ready never looks as if it were starting again.
+  claim every method {
+    if old @was_ready { @was_ready }
+  }
+
+  // Nor is its work forgotten.
+  claim every method {
+    if old @worker is not none { @worker is not none }
+  }
+
+pub spec fn Service.has_had_work(self) -> Bool { @worker is not none }
 
 // The work command, and how the service was just before that started.
 type Worker { job: Job, look_before: Look, sockets_before: Sockets }
@@ -84,6 +95,8 @@ pub fn Service.files(self) -> List<Text> {
 
 // The command runs where the tester was run, so that its own files aren't taken for the service's.
 pub fn Service.start_work(edit self, command: Str, look_before: Look) {
+  claim if succeeds { @has_had_work() }
+
   sockets_before = connections.held_by(@job.family.members)
   variables = [exec.Variable { name: "SCRATCH", value: @scratch_name }]
   job = Job.start(["/bin/sh", "-c", "--", command], none, variables)
@@ -116,6 +129,17 @@ pub fn Service.wait(edit self, time: Duration) {
 
 // Whether it has ever shown its sign of being ready.
 pub fn Service.has_been_ready(edit self) -> Bool {
+  claim if succeeds { result == @was_ready }
+  claim if succeeds and not old @was_ready {
+    match @options.ready {
+      :output(_) => Job.read_output called and result == @job.output.has_awaited
+      :file(path) =>
+        last Service.has_file(_, sought) returned found and sought == path and result == found
+      :tcp_port(number) =>
+        last Service.listens_on(_, sought) returned found and sought == number and result == found
+    }
+  }
+
   _ = @job.read_output()
   if not @was_ready {
     @was_ready = match @options.ready {
@@ -153,6 +177,14 @@ pub fn Service.measure_load(edit self) -> Load {
 }
 
 pub fn Service.look(edit self, load: Load) -> Look {
+  claim if succeeds {
+    Service.has_been_ready called and result.has_been_ready == @was_ready
+  }
+
+  claim if succeeds {
+    result.load == load and (result.work is not none) == @has_had_work()
+  }
+
   busy_file: BusyFile = match @options.busy_file {
     none => :undeclared
     some(path) => if @has_file(path) { :present } else { :absent }

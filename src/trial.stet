@@ -163,6 +163,17 @@ fn signal_if_in(edit service: Service, phase: Phase) -> Landing? {
   }
 
   claim before Service.look(_, _) { Service.pause returned some(_) }
+
+  // Whatever counts as evidence, a service that was ever seen to be ready isn't signaled as a
+  // starting one, nor one that was given work as an idle one, nor one that wasn't as a busy one.
+  claim before Service.tell_to_stop(signaled) {
+    match phase {
+      :startup => not signaled.was_ready
+      :idle => signaled.was_ready and not signaled.has_had_work()
+      :busy => signaled.was_ready and signaled.has_had_work()
+    }
+  }
+
   claim if succeeds and result is some(landing) {
     Service.tell_to_stop returned true
       and landing.evidence.phase == phase

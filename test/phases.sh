@@ -36,3 +36,18 @@ expect_line out 'was ready before it could be signaled'
 # A service that spins is never idle.
 card 3 --trial idle:0s --patience 2s --ready output:ready -- sh -c 'echo ready; while :; do :; done'
 expect_line out '^idle +untested'
+
+# A sign of readiness still counts after it has gone, so this is neither starting again nor unready.
+shows_sign_briefly='touch up; sleep 1; rm up; exec sleep 600'
+card 3 --trial startup:1500ms --ready file:up -- sh -c "$shows_sign_briefly"
+expect_line out '^startup +untested'
+expect_line out 'was ready before it could be signaled'
+
+card 0 --trial idle:2s --ready file:up -- sh -c "$shows_sign_briefly"
+expect_line out '^idle +A +1 of 1'
+
+card 0 --trial idle:2s --ready "port:$PORT" -- python3 -c '
+import socket, sys, time
+with socket.create_server(("127.0.0.1", int(sys.argv[1]))): time.sleep(1)
+time.sleep(600)' "$PORT"
+expect_line out '^idle +A +1 of 1'
