@@ -10,7 +10,7 @@ import ./proc { Identity, Stat }
 // `refresh`.
 pub type Family {
   keeper: Identity? = none,
-  founder: Identity? = none,
+  pub readonly founder: Identity? = none,
   pub readonly members: List<Stat> = [],
 }
 
@@ -30,6 +30,9 @@ pub fn Family.of(pid: Int) -> Family? {
 
 // Reads the founder afresh, and returns none once it has exited.
 pub fn Family.living_founder(self) -> Stat? {
+  // A successor to the founder's number is never taken for it.
+  claim if succeeds and result is some(found) { @founder == found.id and found.is_alive() }
+
   id = try @founder
   process = try proc.stat(id.pid)
   if process.id == id and process.is_alive() { process } else { none }

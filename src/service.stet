@@ -6,6 +6,7 @@ import io
 import tasks
 import ./connections { Sockets }
 import ./evidence { BusyFile, Load, Look, Meter, Work }
+import ./family { Family }
 import ./job { Job }
 import ./litter { ScratchPath }
 import ./options { Options }
@@ -219,6 +220,17 @@ pub data Paused { main: proc.Stat, threads: List<proc.Stat> }
 // Stops the main process until `resume`, and returns it once all its threads have stopped. Returns
 // none if it exits first, or is stuck in the kernel.
 pub fn Service.pause(edit self) -> Paused? {
+  claim before proc.threads(_) { Family.signal_founder(_, :stop) returned true }
+  claim Family.signal_founder.calls.size <= 1
+
+  // Every thread that /proc lists for the main process has stopped or exited.
+  claim if succeeds and result is some(paused) {
+    last proc.threads(pid) returned listed
+      and pid == paused.main.id.pid
+      and listed == paused.threads
+      and every thread in listed { thread.state is 'T' | 't' | 'Z' | 'X' }
+  }
+
   deadline = Clock.monotonic() + @options.patience
   if not @job.family.signal_founder(:stop) { return none }
   while Clock.monotonic() < deadline {

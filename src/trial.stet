@@ -72,6 +72,11 @@ data Landing { evidence: Evidence, paused: Paused, age: Duration }
 
 fn signal_at_moment(edit service: Service, trial: Trial) -> Landing {
   claim if succeeds { result.evidence.phase == trial.phase }
+  claim if succeeds {
+    last signal_if_in returned some(landing) and result == landing
+  }
+
+  claim never uses Service.tell_to_stop except [signal_if_in]
 
   patience = service.options.patience
   if trial.phase is not :startup { wait_until_ready(edit service) }
