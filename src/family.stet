@@ -20,6 +20,13 @@ pub fn Family.extinct() -> Family { Family {} }
 // Returns the family of a process that this program has just started below a keeper, or none if
 // that process is gone.
 pub fn Family.of(pid: Int) -> Family? {
+  claim if succeeds and result is some(family) {
+    last proc.stat returned some(keeper)
+      and last Process.pid returned tester
+      and keeper.parent == tester
+      and family.keeper == keeper.id
+  }
+
   founder = try proc.stat(pid)
   keeper = try proc.stat(founder.parent)
 
@@ -32,6 +39,13 @@ pub fn Family.of(pid: Int) -> Family? {
 pub fn Family.living_founder(self) -> Stat? {
   // A successor to the founder's number is never taken for it.
   claim if succeeds and result is some(found) { @founder == found.id and found.is_alive() }
+
+  // Nor is a founder that's still running overlooked.
+  claim if succeeds and @founder is some(id) {
+    last proc.stat(pid) returned read
+      and pid == id.pid
+      and (if read is some(now) and now.id == id and now.is_alive() { result == now })
+  }
 
   id = try @founder
   process = try proc.stat(id.pid)

@@ -27,7 +27,14 @@ pub type Job {
 // reach them. That's only safe if this program has no children from before it began, as it may
 // after a shell's exec, since their orphans would come too.
 pub fn adopt_strays() {
-  if proc.all().any(process => process.parent == Process.pid()) { return }
+  claim before Exec.adopt_orphans() {
+    last proc.all returned listing
+      and last Process.pid returned tester
+      and not listing.any(process => process.parent == tester)
+  }
+
+  own_pid = Process.pid()
+  if proc.all().any(process => process.parent == own_pid) { return }
   if Exec.adopt_orphans() is :failed(cause) { fail error.other("can't adopt orphans: {cause}") }
 }
 

@@ -7,6 +7,7 @@ import system
 import tasks
 import unix
 import ./card { Card }
+import ./family { Family }
 import ./grading { Phase }
 import ./job
 import ./options { Options }
@@ -17,6 +18,11 @@ import ./trial
 
 // A signal that the tester sends by number always goes with the process's start time.
 claim never uses ProcessControl.signal except [ProcessControl.signal_exact]
+
+// These are the only ways in which it signals anything, and each has claims on whom it reaches.
+claim never uses ProcessControl.signal except [Family.signal_founder, Family.kill]
+claim never uses Exec.signal except [job.Job.sweep, job.kill_strays]
+claim never uses Exec.adopt_orphans except [job.adopt_strays]
 
 // The service is rehearsed even if the author chose the trials, to see that it starts at all.
 fn choose_trials(options: Options) -> List<Trial> {
