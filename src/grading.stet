@@ -91,6 +91,15 @@ pub fn Shutdown.grade(self) -> Grade {
     }
   }
 
+  // The scale, as README.md gives it.
+  claim (result == :f) == (@exit is :hung or (@exit is :signal(number) and number != Int(@signal)))
+  claim if result != :f {
+    (result == :d) == not (@survivors.is_empty() and @locks.is_empty())
+  }
+
+  claim if not @litter.is_empty() { result.is_worse_than(:b) }
+  claim if @phase is :busy and not @had_handler and @exit is :signal(_) { result.is_worse_than(:b) }
+
   claim if @exit == :status(0) and @took <= @grace / 2 {
     if @litter.is_empty() and @locks.is_empty() and @survivors.is_empty() { result == :a }
   }

@@ -59,8 +59,23 @@ spec fn is_declared(lasting: Lasting, path: Str) -> Bool {
   lasting.names(path) or any end in 0..path.size { path[end] == '/' and lasting.names(path[..end]) }
 }
 
+spec fn is_kept(declared: [Lasting], path: Str) -> Bool {
+  declared.any(lasting => is_declared(lasting, path))
+}
+
+spec fn is_above(folder: Str, path: Str) -> Bool {
+  folder.size < path.size and path[folder.size] == '/' and path.bytes[..folder.size] == folder.bytes
+}
+
+spec fn holds_lasting_data(paths: [Text], declared: [Lasting], folder: Str) -> Bool {
+  paths.any(path => is_kept(declared, path) and is_above(folder, path))
+    or declared.any(lasting => is_above(folder, lasting.path))
+}
+
 // Returns the folders that lasting data is in, or was declared to be in.
 fn folders_of_lasting_data(paths: [Text], declared: [Lasting]) -> Set<Text> {
+  claim every folder in result { holds_lasting_data(paths, declared, folder) }
+
   var folders = Set<Text>()
   kept = paths.filter(path => declared.any(lasting => lasting.covers(path)))
   for path in kept + declared.map(lasting => lasting.path) {
@@ -76,6 +91,11 @@ fn folders_of_lasting_data(paths: [Text], declared: [Lasting]) -> Set<Text> {
 pub fn find(paths: [Text], declared: [Lasting]) -> List<Text> {
   claim every path in result {
     paths.has(path) and every lasting in declared { not is_declared(lasting, path) }
+  }
+
+  // All the rest is litter, but for the folders that lasting data is in, or was declared to be in.
+  claim every path in paths {
+    result.has(path) or is_kept(declared, path) or holds_lasting_data(paths, declared, path)
   }
 
   // A name that the author spelled out is safe, whatever it means as a pattern.

@@ -25,6 +25,8 @@ pub type Service {
   meter: Meter = Meter.new(),
   worker: Worker? = none,
 }
+  claim every method { identical(@options, old @options) }
+
   // A service that has been ready never looks as if it were starting again.
   claim every method {
     if old @was_ready { @was_ready }

@@ -3,6 +3,7 @@ import ./card { Card, Hit, Miss, MissReason }
 import ./defense
 import ./evidence { Evidence, Look }
 import ./grading { Exit, Phase, Shutdown }
+import ./job { Job }
 import ./leftovers
 import ./litter
 import ./options { Options }
@@ -230,6 +231,31 @@ fn signal_again(edit service: Service, gap: Duration, deadline: Duration) -> Boo
 
 fn watch_shutdown(edit service: Service, trial: Trial, landing: Landing) -> Shutdown {
   claim if succeeds { result.phase == trial.phase }
+
+  // All that was found is graded, and the search for litter gets every file and every --keep.
+  claim if succeeds {
+    last leftovers.survivors returned found and result.survivors == found
+  }
+
+  claim if succeeds {
+    last leftovers.locks returned found and result.locks == found
+  }
+
+  claim if succeeds {
+    last Service.files returned files
+      and last litter.find(paths, declared) returned found
+      and paths == files
+      and identical(declared, old service.options.keep)
+      and result.litter == found
+  }
+
+  // A service that had to be killed has hung, and any other is graded on how it really ended.
+  claim if succeeds and Service.kill_main called { result.exit == :hung }
+  claim if succeeds and Service.kill_main never called {
+    last Job.sweep returned some(ending) and result.exit == ending
+  }
+
+  claim before leftovers.locks(_) { leftovers.survivors returned _ }
 
   grace = service.options.grace
   deadline = landing.age + grace
