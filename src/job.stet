@@ -101,6 +101,12 @@ pub fn Job.has_ended(self) -> Bool { Exec.has_ended(@child) }
 // Kills whatever is left, and returns how the command's own process ended. Returns none if the job
 // had been swept already.
 pub fn Job.sweep(edit self) -> Exit? {
+  claim if succeeds { Job.kill_family returned _ and exec.wait_for_end called }
+  claim if succeeds { exec.wait_for_end never returned :timed_out }
+
+  // The group is signaled only while the keeper is there to say whose it is.
+  claim before Exec.signal(_, _, _) { last Exec.has_ended returned false }
+
   tasks.uncanceled(forever, () => {
     @kill_family()
 
@@ -117,6 +123,10 @@ pub fn Job.sweep(edit self) -> Exit? {
 }
 
 fn Job.kill_family(edit self) {
+  claim if succeeds {
+    Family.refresh called and not @family.members.any(member => member.is_alive())
+  }
+
   deadline = Clock.monotonic() + kill_wait
   loop {
     @family.refresh()

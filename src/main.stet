@@ -14,6 +14,7 @@ import ./options { Options }
 import ./plan { Trial }
 import ./rehearsal
 import ./report
+import ./service
 import ./trial
 
 // A signal that the tester sends by number always goes with the process's start time.
@@ -23,6 +24,10 @@ claim never uses ProcessControl.signal except [ProcessControl.signal_exact]
 claim never uses ProcessControl.signal except [Family.signal_founder, Family.kill]
 claim never uses Exec.signal except [job.Job.sweep, job.kill_strays]
 claim never uses Exec.adopt_orphans except [job.adopt_strays]
+
+// Every command is started for a service, and is swept away with it.
+claim never uses job.Job.start except [service.launch, service.Service.start_work]
+claim never uses service.launch except [service.with_service]
 
 // The service is rehearsed even if the author chose the trials, to see that it starts at all.
 fn choose_trials(options: Options) -> List<Trial> {

@@ -45,6 +45,8 @@ type Worker { job: Job, look_before: Look, sockets_before: Sockets }
 // Launches the service and calls `use`. However that ends, the service's processes and its folder
 // are gone afterward.
 pub fn with_service<T: Owned, E>(options: Options, use: fn(edit Service) -> T fails E) -> T {
+  claim after launch(_, _) returned _ { Service.sweep called }
+
   io.with_temp_folder(scratch => {
     var service = launch(options, scratch)
     outcome = use(edit service) catch e {
@@ -76,6 +78,12 @@ fn launch(options: Options, scratch: Path) -> Service {
 }
 
 fn Service.sweep(edit self) {
+  claim if succeeds {
+    Job.sweep.calls.size == if @has_had_work() { 2 } else { 1 }
+  }
+
+  claim if succeeds { job.kill_strays returned _ }
+
   _ = @job.sweep()
   @stop_work()
   job.kill_strays()

@@ -1,0 +1,48 @@
+#!/bin/sh
+# Wherever the tester is interrupted, it clears up, prints no report and ends by that signal.
+set -eu
+. "$(dirname "$0")/helpers.sh"
+
+# The service has a child in another session, and makes the file $1 when it reaches stage $2. It
+# stays at that stage, and so does the tester.
+cat > service.sh <<'END'
+cue=$1 stage=$2
+setsid sleep 600 &
+if mkdir "$cue.rehearsed" 2> /dev/null; then
+  if [ "$stage" = rehearsal ]; then touch "$cue"; else echo ready; fi
+  exec sleep 600
+fi
+case $stage in
+  shutdown) trap 'touch "$cue"' TERM ;;
+  linger) trap '(sleep 0.3; touch "$cue") & exit' TERM ;;
+esac
+echo ready
+while :; do sleep 0.05; done
+END
+
+# A terminal sends its signals to the whole process group.
+interrupt='
+import os, signal, subprocess, sys, time
+name, cue, *command = sys.argv[1:]
+number = signal.Signals[name]
+signal.signal(number, signal.SIG_DFL)
+tester = subprocess.Popen(command, start_new_session=True)
+try:
+    deadline = time.time() + 60
+    while not os.path.exists(cue) and time.time() < deadline: time.sleep(0.01)
+    assert os.path.exists(cue), "the stage was never reached"
+    os.killpg(tester.pid, number)
+    assert tester.wait(30) == -number, f"the tester ended with {tester.returncode}"
+finally:
+    tester.kill()'
+
+for stage in rehearsal shutdown linger; do
+  for signal in SIGINT SIGTERM SIGHUP; do
+    cue=$PWD/$stage-$signal
+    python3 -c "$interrupt" "$signal" "$cue" "$PROGRAM" --trial idle:0s --ready output:ready \
+      --patience 5m --grace 5m --linger 5m -- sh "$PWD/service.sh" "$cue" "$stage" > out 2> err ||
+      fail "$signal during the $stage"
+    [ ! -s out ] || fail "$signal during the $stage: a report was printed"
+    expect_nothing_left
+  done
+done
