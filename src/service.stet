@@ -106,7 +106,9 @@ pub fn Service.files(self) -> List<Text> {
 
 // The command runs where the tester was run, so that its own files aren't taken for the service's.
 pub fn Service.start_work(edit self, command: Str, look_before: Look) {
-  claim if succeeds { @has_had_work() }
+  claim if succeeds {
+    @worker is some(worker) and worker.look_before == look_before
+  }
 
   sockets_before = connections.held_by(@job.family.members)
   variables = [exec.Variable { name: "SCRATCH", value: @scratch_name }]
@@ -196,6 +198,10 @@ pub fn Service.look(edit self, load: Load) -> Look {
     result.load == load and (result.work is not none) == @has_had_work()
   }
 
+  claim if succeeds and result.busy_file is :present {
+    @options.busy_file is some(path) and Service.has_file(_, path) returned true
+  }
+
   busy_file: BusyFile = match @options.busy_file {
     none => :undeclared
     some(path) => if @has_file(path) { :present } else { :absent }
@@ -206,6 +212,14 @@ pub fn Service.look(edit self, load: Load) -> Look {
 }
 
 fn Service.look_at_work(edit self) -> Work? {
+  // A change is measured from how the service really was before the work.
+  claim if succeeds and result is some(work) {
+    old @worker is some(worker)
+      and work.load_before == worker.look_before.load
+      and work.busy_file_before == worker.look_before.busy_file
+      and (not work.is_connected or connections.is_serving returned true)
+  }
+
   edit worker = @worker else return none
   worker.job.family.refresh()
   _ = worker.job.read_output()  // If it has just ended, this says why.

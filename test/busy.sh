@@ -28,3 +28,32 @@ expect_line out '\| work: no such queue'
 card 3 --trial busy:0s --patience 1s --ready output:ready --work 'sleep 600' --busy-file working -- \
   sh -c 'touch working; echo ready; exec sleep 600'
 expect_line out '^busy +untested'
+
+# Nor does a load that was there all along.
+card 3 --trial busy:0s --patience 1s --ready output:ready --work 'sleep 600' -- \
+  sh -c 'echo ready; while :; do :; done'
+expect_line out '^busy +untested'
+
+# The work command's own load isn't the service's.
+card 3 --trial busy:0s --patience 1s --ready output:ready --work 'while :; do :; done' -- \
+  sh -c 'echo ready; exec sleep 600'
+expect_line out '^busy +untested'
+
+# Each of these holds both ends of a connection to itself, and the two never meet.
+cat > alone.py <<'END'
+import socket, sys, time
+listener = socket.socket(getattr(socket, sys.argv[1]))
+listener.bind("" if sys.argv[1] == "AF_UNIX" else ("127.0.0.1", 0))
+listener.listen()
+client = socket.socket(listener.family)
+client.connect(listener.getsockname())
+accepted = listener.accept()
+print("ready", flush=True)
+time.sleep(600)
+END
+for family in AF_INET AF_UNIX; do
+  card 3 --trial busy:0s --patience 3s --ready output:ready --work "python3 alone.py $family" -- \
+    python3 "$PWD/alone.py" "$family"
+  expect_line out 'nothing showed that the service was in this phase'
+  expect_line out '\| work: ready'
+done

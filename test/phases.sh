@@ -37,6 +37,10 @@ expect_line out 'was ready before it could be signaled'
 card 3 --trial idle:0s --patience 2s --ready output:ready -- sh -c 'echo ready; while :; do :; done'
 expect_line out '^idle +untested'
 
+# Nor is one whose child does.
+card 3 --trial idle:0s --patience 2s --ready output:ready -- sh -c 'while :; do :; done & echo ready; wait'
+expect_line out '^idle +untested'
+
 # A sign of readiness still counts after it has gone, so this is neither starting again nor unready.
 shows_sign_briefly='touch up; sleep 1; rm up; exec sleep 600'
 card 3 --trial startup:1500ms --ready file:up -- sh -c "$shows_sign_briefly"
