@@ -56,6 +56,9 @@ fn run_trials(options: Options, trials: [Trial]) -> Card {
     }
   }
 
+  // A retry aims earlier, unless the author chose the moment.
+  claim before Trial.attempts(_, keeps_moment) { keeps_moment == not options.trials.is_empty() }
+
   are_chosen = not options.trials.is_empty()
   var card = Card {}
   for index, planned in trials {

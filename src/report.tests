@@ -77,3 +77,65 @@ test "a second signal is reported only if it was sent" {
   expect report_of(card).contains("C: idle, 0s in, and again 10ms later") == was_signaled_twice
   expect report_of(card).contains("no chance for a second signal") != was_signaled_twice
 }
+
+// How a trial went, for a model of the report that doesn't use the grading code.
+table Ending | exit: grading.Exit? | letter: Str {
+  missed     | none                | ""
+  clean      | :status(0)          | "A"
+  failed     | :status(1)          | "C"
+  hung       | :hung               | "F"
+}
+
+fn card_of(trials: [(Phase, Ending)]) -> Card {
+  var card = Card {}
+  for index, (phase, ending) in trials {
+    trial = Trial { phase, delay: 1ms * index }
+    evidence: Evidence = match phase {
+      :startup => :not_ready
+      :idle => :at_rest
+      :busy => :busy_file
+    }
+
+    match ending.exit {
+      none => card.untested.push((trial, Miss { reason: :exited }))
+      some(exit) => card.hits.push(Hit(trial, evidence, Shutdown { ..tidy(phase), exit }))
+    }
+  }
+
+  card
+}
+
+fn worst_letter(trials: [(Phase, Ending)]) -> Text {
+  trials.map(((_, ending)) => copy ending.letter).max() else ""
+}
+
+test "the printed grades are the worst of any trials, in any order" (
+  trials: List<(Phase, Ending)>,
+) {
+  lines = report_of(card_of(trials)).lines().map(line => copy line)
+  var is_complete = true
+  for phase in Phase.all {
+    own = trials.filter(((aim, _)) => aim == phase)
+    rows = lines.filter(line => line.starts_with("{phase.name} "))
+    expect rows.size == min(own.size, 1)
+    row = rows.first() else continue
+    counted = own.count(((_, ending)) => ending != :missed)
+    if counted == 0 { is_complete = false }
+    grade = if counted == 0 { "untested" } else { worst_letter(own) }
+    expect row.words().list()[1..5].join(" ") == "{grade} {counted} of {own.size}"
+  }
+
+  worst = worst_letter(trials)
+  expect lines.has("Overall: {worst}") == (is_complete and worst != "")
+  expect lines.any(line => line.contains("at best {worst},")) == (not is_complete and worst != "")
+
+  // Each failure is listed once, with its own command.
+  var commands = List<Text>()
+  for index, (phase, ending) in trials {
+    if ending is :failed | :hung {
+      commands.push("  repeat: card --trial {phase.name}:{1ms * index}")
+    }
+  }
+
+  expect lines.filter(line => line.starts_with("  repeat: ")) == commands
+}
