@@ -74,6 +74,11 @@ A trial gets the grade of its worst fault, and a phase that of its worst trial.
 | D | left a process running or a file lock held |
 | F | had to be killed, or died of another signal |
 
+**An A under load doesn't show that the work was finished.** The tester doesn't check what became of
+the requests, and it can't tell your handler from a runtime's own. Node, Go and Java each install one
+that just ends the process. So an HTTP server in one of those whose author wrote no handler gets an
+A here, and not a C, though it drops every request in hand. Check that from a client yourself.
+
 ## What's proved, and what's only tested
 
 Proved:

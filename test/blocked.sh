@@ -46,6 +46,12 @@ sigwait([SIGTERM])
 pthread_sigmask(SIG_SETMASK, [])
 raise_signal(SIGTERM)'
 
+# Any handler counts, even one that only raises the signal again, as Node's and Go's own do.
+dies_under_load 0 '
+signal(SIGTERM, lambda *_: (signal(SIGTERM, SIG_DFL), raise_signal(SIGTERM)))
+take_job([])
+time.sleep(600)'
+
 # These hold off every signal until their work is done.
 for rest_of_work in 'time.sleep(2)' 'compute(1)'; do
   dies_under_load 0 "
