@@ -56,6 +56,12 @@ fn run_trials(options: Options, trials: [Trial]) -> Card {
     }
   }
 
+  claim if succeeds {
+    every planned in trials { Trial.attempts(planned, _) called }
+  }
+
+  claim before trial.run(_, attempts, _) { last Trial.attempts returned made and made == attempts }
+
   // A retry aims earlier, unless the author chose the moment.
   claim before Trial.attempts(_, keeps_moment) { keeps_moment == not options.trials.is_empty() }
 
@@ -84,6 +90,8 @@ fn run(options: Options) -> u8 {
   claim if succeeds {
     last choose_trials returned trials and run_trials(_, trials) returned _
   }
+
+  claim before service.launch(given, _) { identical(given, options) }
 
   // Each failure is printed with the command for its own trial, second signal and all.
   claim if succeeds {
@@ -128,6 +136,13 @@ fn main() -> u8 {
   // A good trial never hides a bad one from whoever reads only the exit code.
   claim every trial.watch_shutdown(_, _, _) returned shutdown {
     shutdown.grade() == :a or result != 0
+  }
+
+  // Nor does it pass with a phase that was only ever missed.
+  claim every run_trials(_, _) returned card {
+    result != 0 or every (missed, _) in card.untested {
+      card.hits.any(hit => hit.evidence.phase == missed.phase)
+    }
   }
 
   options = cli.read<Options>("report-card") catch e { return cli.report(e) }

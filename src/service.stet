@@ -60,6 +60,9 @@ pub fn with_service<T: Owned, E>(options: Options, use: fn(edit Service) -> T fa
 }
 
 fn launch(options: Options, scratch: Path) -> Service {
+  claim if succeeds { identical(result.options, options) }
+  claim if succeeds { not result.was_ready and not result.has_had_work() }
+
   // The author means ./service from where the tester was run, and not from the scratch folder.
   var words: List<Text> = options.command
   if words[0].has('/') and not words[0].starts_with("/") {
@@ -117,6 +120,8 @@ pub fn Service.start_work(edit self, command: Str, look_before: Look) {
 }
 
 pub fn Service.stop_work(edit self) {
+  claim before Job.sweep(swept) { old @worker is some(worker) and identical(swept, worker.job) }
+
   if edit @worker is some(worker) { _ = worker.job.sweep() }
 }
 

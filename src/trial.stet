@@ -231,6 +231,9 @@ fn signal_again(edit service: Service, gap: Duration, deadline: Duration) -> Boo
 
 fn watch_shutdown(edit service: Service, trial: Trial, landing: Landing) -> Shutdown {
   claim if succeeds { result.phase == trial.phase }
+  claim if succeeds {
+    result.grace == service.options.grace and result.signal == service.options.signal.kind.number
+  }
 
   // All that was found is graded, and the search for litter gets every file and every --keep.
   claim if succeeds {
