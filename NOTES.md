@@ -6,6 +6,11 @@
 - The spec doesn't say what counts as a good exit status. Status 0, death by the signal that was
   sent, and 128 plus that signal's number all pass. Dying of it under load with no handler doesn't.
 - Stray files are looked for only in the scratch folder, which is also the service's TMPDIR.
+- The spec doesn't say how to grade a service that crashes by itself before it's signaled. That's a
+  missed moment and is retried, so one that crashes only now and then can still get an A, with
+  just the count of retries to show for it. Rule 4 is applied to what follows the signal.
+- Should dropped requests lower the grade? They aren't looked for, and any handler counts, even a
+  runtime's own. README.md gives that limit.
 
 ## Rules that must always hold
 1. The tester never signals a process that my service or my work command didn't start, even one

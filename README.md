@@ -81,22 +81,54 @@ A here, and not a C, though it drops every request in hand. Check that from a cl
 
 ## What's proved, and what's only tested
 
-Proved:
-- A trial's grade is that of its worst fault. It's never an A if a stray file, a lock or a survivor
-  was found, or if the exit was slow, hung or had a bad status. Finding those is only tested,
-  as is telling whether the service had a handler.
-- A phase's grade is that of its worst trial with evidence of that phase, and it has no grade
-  without one. The run doesn't pass if a trial got less than an A, or a phase was only ever missed.
-- A counted trial's first signal is sent only after the service was reported paused and what was
-  then seen of it was evidence of the phase. A running work command is never evidence by itself.
-  Pausing, and reading the output, files, sockets and load, are only tested.
-- A path that `--keep` names or matches, and anything below it, is never called litter. That all the
-  rest is called litter is only tested, as is what a pattern matches.
-- The tester signals a process that it found in /proc only by its number and start time together, so
-  a successor to that number doesn't get the signal. It kills those survivors from its list of
-  descendants. That no stranger gets on that list is only tested, against a model that reuses
-  numbers in mid-scan.
+The proofs are about the tester's own code, and trust what Linux tells it. The scripts in test/ run
+it on real processes, and need Python, curl and util-linux.
 
-Only tested, on real processes by the scripts in test/ (which need Python, curl and util-linux):
-that survivors are cleared away, even when the tester is interrupted or killed; that second signals
-arrive separately; and that the report's commands repeat their failures.
+**Grades**
+- Proved: a trial's grade is that of its worst fault. It's never an A if a stray file, a lock or a
+  survivor was found, or if the exit was slow, hung or had a bad status. What the searches for those
+  find is what's graded, and a service that had to be killed gets an F.
+- Proved: each round plans every phase with one signal and with two. Each trial goes on the card
+  once, as a hit or as untested. A hit is kept whichever attempt made it, and isn't tried again.
+- Proved: a phase's grade is that of its worst trial with evidence of that phase, and it has no
+  grade without one. The exit code isn't 0 if any counted trial got less than an A, or if a phase
+  was only ever missed.
+- Only tested: finding the files, locks and survivors, timing the exit, telling whether the service
+  had a handler, that second signals arrive separately, and the wording of the report and its table.
+
+**Evidence**
+- Proved: a counted trial's first signal is sent only after the service was paused and what was then
+  seen of it was evidence of the phase. A running work command is never evidence by itself.
+- Proved: a pause counts only once every thread that was listed for the main process has stopped or
+  exited.
+- Proved: a service that was ever seen to be ready isn't counted as starting, even if its sign has
+  gone since. One that has been given work isn't counted as idle, nor one that hasn't as busy.
+- Only tested: listing the threads, and reading the output, files, sockets and load. The tester
+  looks every few milliseconds, so a file or a port that comes and goes between two looks isn't seen.
+
+**Lasting data**
+- Proved: a path that `--keep` names or matches, and anything below it, is never called litter. All
+  the rest that was listed is, but for the folders above lasting data.
+- Only tested: what a pattern matches, and that those folders are spared.
+
+**Strangers**
+- Proved: the tester signals a process that it found in /proc only by its number and start time
+  together, and only if it's a command's main process or on its list of descendants. A successor to
+  the main process's number is never taken for it.
+- Only tested: that no stranger gets on that list, against a model that reuses numbers in mid-scan,
+  and with real strangers that take the service's numbers. That script is skipped on a machine with
+  over 131,072 process numbers, or if other programs keep taking the ones that it wants.
+- As a last resort, the tester has Stet's runtime kill a command's process group and any orphans
+  that the tester adopted. Whom that reaches is only tested.
+
+**Clearing up**
+- Proved: once the service is launched, its run ends with a sweep, even after an error or an
+  interruption. A sweep succeeds only if it covered the work command too, and its last scan found
+  none of their processes running.
+- Only tested: that nothing is then really left, even when the tester is interrupted or killed.
+
+**Repeating a failure**
+- Proved: for each failure, the printed report has the command that's built from that very trial,
+  with its second signal, and from the run's own options.
+- Only tested: that the command spells those out properly, on generated settings, and that a shell
+  that runs it repeats the failure.
