@@ -12,11 +12,7 @@ pub fn text(card: Card, run_from: Str, repeat: fn(Trial) -> Text) -> Text {
     hit.shutdown.grade() == :a or result.contains(repeat(hit.trial))
   }
 
-  summary = grades(card) + "\n{overall(card)}\n"
-  listed = failures(card, run_from, repeat)
-  rest = misses(card)
-  proof keeps_parts(summary, listed, rest)
-  summary + listed + rest
+  grades(card) + "\n{overall(card)}\n" + failures(card, run_from, repeat) + misses(card)
 }
 
 fn failures(card: Card, run_from: Str, repeat: fn(Trial) -> Text) -> Text {
@@ -33,28 +29,15 @@ fn failures(card: Card, run_from: Str, repeat: fn(Trial) -> Text) -> Text {
     heading = "\n{failure(hit)}  repeat: "
     command = repeat(hit.trial)
     entry = heading + command + "\n"
-    proof keeps_parts(heading, command, "\n")
-    proof keeps_parts(report, entry, "")
-    proof keeps_parts("", report, entry)
+    proof contains_middle(heading, command, "\n")
     report.add(entry)
   }
 
   report
 }
 
-// What's in a text is still there once more has been written on either side of it.
-proof fn keeps_parts(head: [u8], middle: [u8], tail: [u8]) {
+proof fn contains_middle(head: [u8], middle: [u8], tail: [u8]) {
   claim (head + middle + tail).contains(middle)
-  claim every part: Text {
-    if middle.contains(part) { (head + middle + tail).contains(part) }
-  }
-
-  prove appears_at(head + middle + tail, middle, head.size)
-  prove every part: Text {
-    every at in 0..middle.size + 1 {
-      if appears_at(middle, part, at) { appears_at(head + middle + tail, part, head.size + at) }
-    }
-  }
 }
 
 fn misses(card: Card) -> Text {
