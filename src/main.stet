@@ -20,7 +20,7 @@ import ./trial
 // A signal that the tester sends by number always goes with the process's start time.
 claim never uses ProcessControl.signal except [ProcessControl.signal_exact]
 
-// These are the only ways in which it signals anything, and each has claims on whom it reaches.
+// No other code may signal a process, or adopt one that would later be killed as a stray.
 claim never uses ProcessControl.signal except [Family.signal_founder, Family.kill]
 claim never uses Exec.signal except [job.Job.sweep, job.kill_strays]
 claim never uses Exec.adopt_orphans except [job.adopt_strays]
