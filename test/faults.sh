@@ -64,3 +64,7 @@ on_stop 0 'head -c 20000000 /dev/zero; exit' --grace 20s
 card 0 --trial idle:0s --ready file:up --signal int -- sh -c '
   [ "$(cut -d" " -f5 /proc/$$/stat)" = $$ ] || exit 1
   trap "rm up; exit" INT; touch up; while :; do sleep 0.05; done'
+
+# Lasting data may be declared by a name that leads to it through a link.
+on_stop 1 'mkdir v1; ln -s v1 current; touch current/db current/db.tmp; exit' --keep current/db
+expect_line out 'left 1 stray file: v1/db.tmp$'
