@@ -49,6 +49,8 @@
   left on disk is litter. The descriptors of a process that hides them from this user aren't seen.
 - A `--keep` pattern starts at the top of the scratch folder. The folders above lasting data aren't
   litter, but what else is in them is.
+- A `--keep` that names a symbolic link, or goes through one, also keeps what that leads to. `**`
+  doesn't go through links, and one that's merely inside a kept folder keeps nothing else.
 - A failure lists five names of each kind and counts the rest, and quotes the last three lines of
   the service's output.
 - Scratch folders are removed, lasting data and all. A tester that gets SIGKILL leaves its folder.

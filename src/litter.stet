@@ -1,5 +1,6 @@
 // Tells litter from the lasting data that the author declared.
 import glob
+import system
 
 // A path in the scratch folder, such as data/log, with no leading ./ or trailing slash.
 pub type ScratchPath { pub readonly name: Text }
@@ -22,7 +23,7 @@ pub fn ScratchPath.parse(text: Str) -> ScratchPath? {
 
 // A declaration of lasting data. It's both a pattern and a plain path, so that a file that's really
 // named a[1] is covered by its own name.
-pub type Lasting { pub readonly path: Text, pattern: glob.Pattern }
+pub type Lasting { pub readonly path: Text, pattern: glob.Pattern? }
 
 Lasting is Shown {
   fn text(self) -> Text { @path }
@@ -42,7 +43,54 @@ pub fn Lasting.parse(text: Str) -> Lasting? {
   Lasting { path, pattern }
 }
 
-fn Lasting.names(self, path: Str) -> Bool { path == @path or @pattern.matches(path) }
+// Declares `rest` in a folder whose own name isn't a pattern. Either may be empty.
+fn Lasting.within(folder: Str, rest: Str) -> Lasting {
+  if rest.is_empty() { return Lasting { path: folder, pattern: none } }
+  start = if folder.is_empty() { "." } else { glob.escape_path(folder) }
+  options = glob.Options { max_pattern_bytes: system.no_limit }
+  Lasting {
+    path: if folder.is_empty() { copy rest } else { "{folder}/{rest}" },
+    pattern: some(glob.Pattern.read("{start}/{rest}", options)) catch glob.Error(_) { none },
+  }
+}
+
+fn Lasting.names(self, path: Str) -> Bool {
+  path == @path or (@pattern is some(pattern) and pattern.matches(path))
+}
+
+// A symbolic link, and the path in the scratch folder at which it ends up. The top is "".
+pub data Link { path: Text, target: Text, is_to_folder: Bool }
+
+// Returns the declarations, and adds what they lead to through links. So if `current` is a link to
+// v1, current/db declares v1/db too.
+pub fn through_links(declared: [Lasting], links: [Link]) -> List<Lasting> {
+  claim result.size >= declared.size and identical(result[..declared.size], declared)
+
+  var reached = Set<(Text, Text)>()
+  for lasting in declared { follow("", lasting.path, links, edit reached) }
+  declared + reached.map(((folder, rest)) => Lasting.within(folder, rest))
+}
+
+// Adds each link that `path` names or goes through from `folder`, and its target with what's then
+// left of `path`.
+fn follow(folder: Str, path: Str, links: [Link], edit reached: Set<(Text, Text)>) {
+  names = path.split('/').list()
+  for count in 1..=names.size {
+    head = names[..count].join("/")
+    rest = names[count..].join("/")
+
+    // As in a shell, ** doesn't go through links.
+    if names[count - 1] == "**" and not rest.is_empty() { continue }
+    part = Lasting.within(folder, head)
+    for link in links {
+      if not part.names(link.path) or not (link.is_to_folder or rest.is_empty()) { continue }
+      reached.add((link.path, ""))
+      if reached.add((link.target, rest)) and not rest.is_empty() {
+        follow(link.target, rest, links, edit reached)
+      }
+    }
+  }
+}
 
 // Whether it names this path, or a folder that the path is in.
 fn Lasting.covers(self, path: Str) -> Bool {

@@ -18,6 +18,28 @@ test litter_among {
   "log.1 log.1/x lock", "log.* state"        => "lock"
 }
 
+// `current` is a link to the folder old/v1, `top` to the scratch folder and `pid` to a file.
+fn litter_with_links(patterns: Str) -> Text {
+  paths = "a.pid current old old/v1 old/v1/db pid top".words().map(path => copy path)
+  links = [
+    Link { path: "current", target: "old/v1", is_to_folder: true },
+    Link { path: "top", target: "", is_to_folder: true },
+    Link { path: "pid", target: "a.pid", is_to_folder: false },
+  ]
+  find(paths, through_links(declare(patterns.words().list()), links)).join(" ")
+}
+
+test litter_with_links {
+  "current"        => "a.pid pid top"
+  "c*/d?"          => "a.pid pid top"
+  "current/absent" => "a.pid old/v1/db pid top"
+  "top/current/db" => "a.pid pid"
+  "pid"            => "current old old/v1 old/v1/db top"
+  "p*/db"          => "a.pid current old old/v1 old/v1/db pid top"
+  "**/db"          => "a.pid current pid top"
+  "top"            => "a.pid current old old/v1 old/v1/db pid"
+}
+
 test "a declaration has to be inside the scratch folder" {
   expect Lasting.parse(each("", ".", "/var/data", "../data", "a/../b", `a\`)) is none
 }

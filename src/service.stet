@@ -8,7 +8,7 @@ import ./connections { Sockets }
 import ./evidence { BusyFile, Load, Look, Meter, Work }
 import ./family { Family }
 import ./job { Job }
-import ./litter { ScratchPath }
+import ./litter { Link, ScratchPath }
 import ./options { Options }
 import ./proc
 
@@ -93,10 +93,13 @@ fn Service.sweep(edit self) {
   _ = tasks.uncanceled(forever, () => @files())  // This makes the folder removable.
 }
 
-// Lists everything in the scratch folder. Each folder is opened up first, since one that the
-// service made private or read-only could otherwise be neither searched nor removed.
-pub fn Service.files(self) -> List<Text> {
-  if not io.exists(@scratch) { return [] }
+// Everything in the scratch folder, and the links among that which lead to something in it.
+pub data Files { paths: List<Text> = [], links: List<Link> = [] }
+
+// Each folder is opened up first, since one that the service made private or read-only could
+// otherwise be neither searched nor removed.
+pub fn Service.files(self) -> Files {
+  if not io.exists(@scratch) { return Files {} }
   file_details.chmod(@scratch, 0o700)
   top = io.Folder.open_to_edit(@scratch)
   entries = top.walk(enter: folder => {
@@ -104,7 +107,24 @@ pub fn Service.files(self) -> List<Text> {
     true
   })
 
-  entries.map(entry => entry.name)
+  Files {
+    paths: entries.map(entry => entry.name),
+    links: entries.filter_map(entry => if entry.stat.kind is :link {
+      @link_at(entry.name)
+    } else {
+      none
+    }),
+  }
+}
+
+// Returns none if the link leads outside the scratch folder, to nothing, or round in a loop.
+fn Service.link_at(self, path: Str) -> Link? {
+  target = file_details.resolve_inside_text(@scratch, path, :follow) catch e {
+    if e.reason is :denied | :missing | :not_folder | :invalid { return none } else { fail e }
+  }
+
+  found = try io.Folder.open_to_read(@scratch).stat(target)
+  Link { path, target, is_to_folder: found.kind is :folder }
 }
 
 // The command runs where the tester was run, so that its own files aren't taken for the service's.

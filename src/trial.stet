@@ -246,9 +246,12 @@ fn watch_shutdown(edit service: Service, trial: Trial, landing: Landing) -> Shut
 
   claim if succeeds {
     last Service.files returned files
+      and last litter.through_links(kept, links) returned lasting
+      and identical(kept, old service.options.keep)
+      and links == files.links
       and last litter.find(paths, declared) returned found
-      and paths == files
-      and identical(declared, old service.options.keep)
+      and paths == files.paths
+      and identical(declared, lasting)
       and result.litter == found
   }
 
@@ -273,6 +276,7 @@ fn watch_shutdown(edit service: Service, trial: Trial, landing: Landing) -> Shut
   survivors = leftovers.survivors(edit service)
   locks = leftovers.locks(service)
   exit = service.job.sweep() else panic("nothing has swept the service yet")
+  files = service.files()
   Shutdown {
     phase: trial.phase,
     signal: u8(service.options.signal.kind.number),
@@ -281,7 +285,7 @@ fn watch_shutdown(edit service: Service, trial: Trial, landing: Landing) -> Shut
     was_signaled_twice,
     exit: if has_exited { exit } else { :hung },
     took,
-    litter: litter.find(service.files(), service.options.keep),
+    litter: litter.find(files.paths, litter.through_links(service.options.keep, files.links)),
     locks,
     survivors,
   }
