@@ -41,6 +41,18 @@ expect_line out '^idle +untested'
 card 3 --trial idle:0s --patience 2s --ready output:ready -- sh -c 'while :; do :; done & echo ready; wait'
 expect_line out '^idle +untested'
 
+# Nor is one whose children compute in turn, though nobody waits for them to add up their time.
+card 3 --trial idle:0s --patience 3s --ready output:ready -- python3 -uc '
+import os, signal, time
+signal.signal(signal.SIGCHLD, signal.SIG_IGN)
+print("ready")
+while True:
+    if os.fork() == 0:
+        while time.process_time() < 0.06: pass
+        os._exit(0)
+    time.sleep(0.07)'
+expect_line out '^idle +untested'
+
 # A sign of readiness still counts after it has gone, so this is neither starting again nor unready.
 shows_sign_briefly='touch up; sleep 1; rm up; exec sleep 600'
 card 3 --trial startup:1500ms --ready file:up -- sh -c "$shows_sign_briefly"
