@@ -48,3 +48,35 @@ test load_after {
   [0, 100, 200, 200, 200], false => :quiet
   [90, 90, 0], false             => :unclear
 }
+
+// What happens in 50 ms, to a service that has one child at a time.
+type Millis = Int where 0 <= it <= 50
+type Step = child_computes(Millis) | child_exits(is_waited_for: Bool)
+
+test "a load is never reported that the service didn't really have" (steps: List<Step>) {
+  var meter = Meter.new(), parent_ms = 0, child_ms = 0, used_ms = List<Int>(), is_time_lost = false
+  _ = meter.measure(0s, 0s, false)
+  is_runnable = each(true, false)
+  for step in steps {
+    match step {
+      :child_computes(ms) => child_ms += ms
+      :child_exits(is_waited_for) => {
+        if is_waited_for { parent_ms += child_ms } else { is_time_lost = true }
+        child_ms = 0
+      }
+    }
+
+    used_ms.push(if step is :child_computes(ms) { ms } else { 0 })
+    load = meter.measure(50ms * used_ms.size, 1ms * (parent_ms + child_ms), is_runnable)
+    percent = F64(used_ms.last_items(4).sum()) / 2.0
+    real_load: Load = if used_ms.size < 4 {
+      :unclear
+    } else if is_runnable {
+      if percent >= 25.0 { :working } else { :unclear }
+    } else {
+      if percent <= 10.0 { :quiet } else { :unclear }
+    }
+
+    expect load == real_load or (is_time_lost and load == :unclear)
+  }
+}
