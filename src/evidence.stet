@@ -96,6 +96,17 @@ pub fn Meter.measure(edit self, age: Duration, cpu_time: Duration, is_runnable: 
 
   // The total falls when a process exits and takes its time with it.
   if elapsed < load_window or used < 0s { return :unclear }
-  if used <= elapsed / 10 and not is_runnable { return :quiet }
+  if @time_seen() <= elapsed / 10 and not is_runnable { return :quiet }
   if used >= elapsed / 4 and is_runnable { :working } else { :unclear }
+}
+
+// The processor time that was seen to be used in the window, even by processes that have since
+// exited with nobody to wait for them.
+fn Meter.time_seen(self) -> Duration {
+  var seen = 0s
+  for at in 1..@samples.size {
+    seen += max(@samples[at].cpu_time - @samples[at - 1].cpu_time, 0s)
+  }
+
+  seen
 }
