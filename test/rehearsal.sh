@@ -16,3 +16,16 @@ expect_line err "didn't show file:up within 300ms"
 # One that puts itself in the background is cleared away too.
 card 2 --ready output:ready -- sh -c 'setsid sleep 60 &'
 expect_line err 'has to stay in the foreground'
+
+# A run that isn't graded gives the children their time too. Here one of them releases something
+# outside the scratch folder, without which the service can't start again.
+releases_late='mkdir "$1/taken" || exit; trap "(sleep 0.2; rmdir \"$1/taken\") & exit" TERM
+  echo ready; while :; do sleep 0.05; done'
+card 0 --trial idle:0s --linger 30s --ready output:ready -- sh -c "$releases_late" sh "$PWD"
+expect_line out '^idle +A +1 of 1'
+
+# So does one whose moment was missed.
+card 3 --trial startup:1s --trial idle:0s --linger 30s --ready output:ready -- \
+  sh -c "$releases_late" sh "$PWD"
+expect_line out 'was ready before it could be signaled'
+expect_line out '^idle +A +1 of 1'
