@@ -8,11 +8,7 @@ const search_time = 2s
 
 // Gives the service's children their time to exit, and describes those that are still running.
 pub fn survivors(edit service: Service) -> List<Text> {
-  lingers_until = service.age() + service.options.linger
-  while not service.job.has_ended() and service.age() < lingers_until {
-    service.wait(poll_interval)
-  }
-
+  service.wait_for_children()
   gives_up_at = service.age() + search_time
   loop {
     service.job.family.refresh()

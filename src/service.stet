@@ -47,6 +47,9 @@ type Worker { job: Job, look_before: Look, sockets_before: Sockets }
 pub fn with_service<T: Owned, E>(options: Options, use: fn(edit Service) -> T fails E) -> T {
   claim after launch(_, _) returned _ { Service.sweep called }
 
+  // Graded or not, a run that goes as planned gives the service's children their time to exit.
+  claim if succeeds { Service.wait_for_children returned _ }
+
   io.with_temp_folder(scratch => {
     var service = launch(options, scratch)
     outcome = use(edit service) catch e {
@@ -314,6 +317,12 @@ pub fn Service.wait_for_exit(edit self, limit: Duration) -> Bool {
   }
 
   true
+}
+
+// Gives its children their time to exit, once its main process is gone.
+pub fn Service.wait_for_children(edit self) {
+  deadline = @age() + @options.linger
+  while not @job.has_ended() and @age() < deadline { @wait(poll_interval) }
 }
 
 // Stops a run that won't be graded. It's asked first, since killing it could leave something
