@@ -30,7 +30,8 @@
 - A signal that all the service's threads are blocking counts as handled. If SIGCHLD is blocked too,
   as it is for an instant around a new thread or process, that's so only if the service then sleeps
   or computes for 50 ms before it dies. A second signal waits until that's known.
-- A run that isn't graded is still sent the signal and given its grace period before it's killed.
+- A run that isn't graded is still sent the signal and given its grace period before it's killed,
+  and its children get their `--linger`.
 - A moment isn't retried if a wait for it used up `--patience`. A moment from `--trial` is retried
   with the same delay.
 - If the service exits before its second signal is due, the trial still counts for its phase, and is

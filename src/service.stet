@@ -52,7 +52,11 @@ pub fn with_service<T: Owned, E>(options: Options, use: fn(edit Service) -> T fa
 
   io.with_temp_folder(scratch => {
     var service = launch(options, scratch)
-    outcome = use(edit service) catch e {
+    outcome = {
+      used = use(edit service)
+      service.dismiss()
+      used
+    } catch e {
       service.sweep()
       fail e
     }
@@ -325,10 +329,12 @@ pub fn Service.wait_for_children(edit self) {
   while not @job.has_ended() and @age() < deadline { @wait(poll_interval) }
 }
 
-// Stops a run that won't be graded. It's asked first, since killing it could leave something
-// outside its folder that would spoil the next trial.
-pub fn Service.dismiss(edit self) {
-  if @tell_to_stop() { _ = @wait_for_exit(@options.grace) }
+// Stops a run that hasn't been graded. It gets as long as a graded one, since killing it or its
+// children could leave something outside its folder that would spoil the next trial.
+fn Service.dismiss(edit self) {
+  if @tell_to_stop() and not @wait_for_exit(@options.grace) { @kill_main() }
+  @stop_work()
+  @wait_for_children()
 }
 
 // Kills the main process alone, as a supervisor would once the grace period is over.

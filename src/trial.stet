@@ -60,7 +60,6 @@ fn attempt(edit service: Service, trial: Trial) -> Outcome {
   landing = signal_at_moment(edit service, trial) catch MissReason(reason) {
     work_output = service.last_work_output().map(line => "work: {line}")
     last_output = service.job.output.last_lines() + work_output
-    service.dismiss()
     return :miss(Miss { reason, last_output })
   }
 

@@ -7,12 +7,13 @@ set -eu
 # stays at that stage, and so does the tester.
 cat > service.sh <<'END'
 cue=$1 stage=$2
-setsid sleep 600 &
-if mkdir "$cue.rehearsed" 2> /dev/null; then
-  if [ "$stage" = rehearsal ]; then touch "$cue"; else echo ready; fi
+if [ "$stage" != rehearsal ] && mkdir "$cue.rehearsed" 2> /dev/null; then
+  echo ready
   exec sleep 600
 fi
+setsid sleep 600 &
 case $stage in
+  rehearsal) touch "$cue"; exec sleep 600 ;;
   shutdown) trap 'touch "$cue"' TERM ;;
   linger) trap '(sleep 0.3; touch "$cue") & exit' TERM ;;
 esac
