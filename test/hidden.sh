@@ -51,3 +51,11 @@ in_child(lambda: lock("b.lock"))
 os.remove("b.lock")' --keep a.lock
 expect_line out 'left 2 locks held: .*a\.lock \(by pid'
 expect_line out 'left 2 locks held: .*a removed file \(by pid'
+
+# So are those of a survivor whose first thread has exited.
+leaves '
+def prepare():
+    fcntl.flock(os.open("a.lock", os.O_CREAT), fcntl.LOCK_EX)
+    threading.Thread(target=time.sleep, args=[600]).start()
+in_child(prepare, then=lambda: ctypes.CDLL(None).pthread_exit(None))' --keep a.lock
+expect_line out 'left 1 lock held: a\.lock \(by pid'
