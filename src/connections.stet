@@ -15,9 +15,7 @@ pub fn held_by(processes: [Stat]) -> Sockets {
   var inodes = Set<Int>()
   for process in processes {
     for descriptor in proc.descriptors(process.id.pid) {
-      if proc.open_file(process.id.pid, descriptor) is some(file) and file.kind is :socket {
-        inodes.add(file.inode)
-      }
+      if descriptor.file() is some(file) and file.kind is :socket { inodes.add(file.inode) }
     }
   }
 

@@ -25,6 +25,9 @@ const lasting_cpu_time = 50ms
 // that blocked the signal for an instant dies before it next sleeps. The time that has passed says
 // nothing, since a crowded machine may not have let it run.
 pub fn has_carried_on(when_signaled: Stat, now: Stat, threads: [Stat]) -> Bool {
-  is_asleep = now.state == 'S' and threads.all(thread => thread.state == 'S')
+  // A first thread that had already exited never sleeps, and isn't a sign that the rest are dying.
+  is_first_gone = when_signaled.state == 'Z'
+  watched = ([now] + threads).filter(thread => not (is_first_gone and thread.id == now.id))
+  is_asleep = not watched.is_empty() and watched.all(thread => thread.state == 'S')
   is_asleep or now.cpu_time - when_signaled.cpu_time >= lasting_cpu_time
 }

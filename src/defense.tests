@@ -45,6 +45,14 @@ test "a process has carried on once all its threads are asleep" {
   expect not has_carried_on(plain, awake, [plain])
 }
 
+test "a first thread that had exited before the signal isn't waited for" {
+  first = Stat { ..plain, state: 'Z' }
+  second = Stat { ..plain, id: proc.Identity { pid: 6, started: 0 } }
+  expect has_carried_on(first, first, [first, second])
+  expect not has_carried_on(first, first, [first, Stat { ..second, state: 'R' }])
+  expect not has_carried_on(first, first, [first])
+}
+
 test "a process has carried on once it has computed for a while since the signal" {
   signaled = Stat { ..plain, state: 'R', cpu_time: 1s }
   expect not has_carried_on(signaled, Stat { ..signaled, cpu_time: 1040ms }, [signaled])

@@ -36,10 +36,10 @@ pub fn locks(service: Service) -> List<Text> {
   for process in service.job.family.living() {
     pid = process.id.pid
     for descriptor in proc.descriptors(pid) {
-      if not proc.holds_lock(pid, descriptor) { continue }
-      file = proc.open_file(pid, descriptor) else continue
+      if not descriptor.holds_lock() { continue }
+      file = descriptor.file() else continue
       if not locked.add((file.device, file.inode)) { continue }
-      path = proc.path_of_open_file(pid, descriptor) else "a removed file"
+      path = descriptor.path() else "a removed file"
       described.push("{path.trim_prefix(scratch)} (by pid {pid})")
     }
   }

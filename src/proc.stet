@@ -116,32 +116,44 @@ pub fn command_line(pid: Int) -> Text? {
   if line.is_blank() { none } else { copy line.trim() }
 }
 
-// Returns the numbers of a process's open descriptors.
-pub fn descriptors(pid: Int) -> List<Int> { numbers_in("/proc/{pid}/fd") }
+// A process's open descriptor, and a thread that shows it.
+pub type Descriptor { pid: Int, thread: Int, number: Int }
+
+// The threads share their descriptors, but one that has exited shows none, even if it's the first.
+pub fn descriptors(pid: Int) -> List<Descriptor> {
+  for thread in numbers_in("/proc/{pid}/task").sorted() {
+    numbers = numbers_in("/proc/{pid}/task/{thread}/fd")
+    if not numbers.is_empty() {
+      return numbers.map(number => Descriptor { pid, thread, number })
+    }
+  }
+
+  []
+}
 
 // The kernel makes this link, and it leads to whatever the process has open.
-fn descriptor_link(pid: Int, descriptor: Int) -> Path {
-  link: Path = "/proc/{pid}/fd/{descriptor}"
+fn Descriptor.link(self) -> Path {
+  link: Path = "/proc/{@pid}/task/{@thread}/fd/{@number}"
   link.any_links()
 }
 
-pub fn open_file(pid: Int, descriptor: Int) -> io.Stat? {
-  io.stat(descriptor_link(pid, descriptor)) catch e {
+pub fn Descriptor.file(self) -> io.Stat? {
+  io.stat(@link()) catch e {
     if is_out_of_sight(e) { none } else { fail e }
   }
 }
 
 // Returns none if the file has been removed.
-pub fn path_of_open_file(pid: Int, descriptor: Int) -> Text? {
-  io.real_path(descriptor_link(pid, descriptor)) catch e {
+pub fn Descriptor.path(self) -> Text? {
+  io.real_path(@link()) catch e {
     if is_out_of_sight(e) { return none } else { fail e }
   }
 }
 
 // This asks the descriptor and not /proc/locks, which names the process that took a lock. That one
 // may be long gone, while a child that inherited the descriptor keeps the lock held.
-pub fn holds_lock(pid: Int, descriptor: Int) -> Bool {
-  read_if_visible("/proc/{pid}/fdinfo/{descriptor}") is some(info) and lists_lock(info)
+pub fn Descriptor.holds_lock(self) -> Bool {
+  read_if_visible("/proc/{@pid}/task/{@thread}/fdinfo/{@number}") is some(info) and lists_lock(info)
 }
 
 fn lists_lock(fdinfo: [u8]) -> Bool {
