@@ -52,7 +52,7 @@ pub fn Job.start(
   words: [Text],
   folder: Path?,
   variables: [exec.Variable],
-  take awaited_output: Text? = none,
+  awaited_output: Text? = none,
 ) -> Job {
   require not words.is_empty()
 

@@ -1,15 +1,19 @@
 // Watches what a command prints, and keeps only the end of it.
 import printf
+import system
 
 const kept_bytes = 4096
 
-pub type Output { awaited: Text?, pub readonly has_awaited: Bool = false, tail: List<u8> = [] }
+pub type Output { awaited: List<u8>?, pub readonly has_awaited: Bool = false, tail: List<u8> = [] }
 
-pub fn Output.new(take awaited: Text?) -> Output { Output { awaited } }
+// `awaited` is from the command line, so it has escapes for any bytes that aren't UTF-8.
+pub fn Output.new(awaited: Text?) -> Output {
+  Output { awaited: awaited.map(text => system.raw_name_bytes(text)) }
+}
 
 pub fn Output.add(edit self, chunk: [u8]) {
   @tail.extend(chunk)
-  if @awaited is some(text) and @tail.contains(text) { @has_awaited = true }
+  if @awaited is some(bytes) and @tail.contains(bytes) { @has_awaited = true }
 
   // What's kept has to be long enough for the awaited text to be found across two chunks.
   @tail = copy @tail.last_items(max(kept_bytes, @awaited?.size else 0))
