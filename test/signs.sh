@@ -7,6 +7,10 @@ set -eu
 latin1=$(printf 'pr\352t')
 card 0 --trial idle:0s --ready "output:$latin1" -- sh -c 'echo "$1"; exec sleep 600' sh "$latin1"
 
-# While something else has its folder's name, a file just isn't there yet.
-card 0 --trial idle:0s --ready file:run/up --keep run -- sh -c '
-  touch run; sleep 0.3; rm run; mkdir run; touch run/up; exec sleep 600'
+# While something else has its folder's name, a file just isn't there yet, be it a sign or a busy file.
+for obstacle in 'ln -s run run' 'ln -s nowhere run' 'mkfifo run' 'touch f; ln -s f run' 'touch run'; do
+  card 0 --trial idle:0s --ready file:run/up --busy-file run/working --keep '*' -- sh -c "
+    $obstacle; sleep 0.3; rm run; mkdir run; touch run/up; exec sleep 600"
+  card 0 --trial idle:0s --ready output:ready --busy-file run/working --keep '*' -- sh -c "
+    $obstacle; echo ready; exec sleep 600"
+done
