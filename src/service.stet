@@ -205,7 +205,10 @@ fn Service.listens_on(edit self, port: Int) -> Bool {
 
 fn Service.has_file(self, path: ScratchPath) -> Bool {
   inside = @scratch.inside(path.name) else panic("a ScratchPath stays inside its folder")
-  io.stat_no_follow(inside) is not none
+  (io.stat_no_follow(inside) is not none) catch e {
+    // Where a folder above it should be, there's a file, or a link that goes round in a loop.
+    if e.reason is :not_folder | :invalid { false } else { fail e }
+  }
 }
 
 // Measures the load of all its processes. A paused process has none, so this isn't part of `look`.
