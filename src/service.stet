@@ -205,7 +205,9 @@ fn Service.listens_on(edit self, port: Int) -> Bool {
 
 fn Service.has_file(self, path: ScratchPath) -> Bool {
   inside = @scratch.inside(path.name) else panic("a ScratchPath stays inside its folder")
-  (io.stat_no_follow(inside) is not none) catch e {
+
+  // This only looks, so it may follow the service's links wherever they lead.
+  (io.stat_no_follow(inside.any_links()) is not none) catch e {
     // Where a folder above it should be, there's a file, or a link that goes round in a loop.
     if e.reason is :not_folder | :invalid { false } else { fail e }
   }

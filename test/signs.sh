@@ -14,3 +14,7 @@ for obstacle in 'ln -s run run' 'ln -s nowhere run' 'mkfifo run' 'touch f; ln -s
   card 0 --trial idle:0s --ready output:ready --busy-file run/working --keep '*' -- sh -c "
     $obstacle; echo ready; exec sleep 600"
 done
+
+# The way to it may lead out of the scratch folder.
+card 0 --trial idle:0s --ready file:run/up --keep run -- sh -c '
+  rm -f "$1/up"; ln -s "$1" run; sleep 0.3; touch run/up; exec sleep 600' sh "$PWD"
