@@ -27,6 +27,7 @@
 ## Other rules
 - An ungraded first run times the startup, and the startup trials are spread over that time. If the
   service doesn't get ready in that run, or exits, the tester stops with code 2.
+- If SIGTERM is to be sent and the tester was started with it ignored, it stops with code 2.
 - A signal that all the service's threads are blocking counts as handled. If SIGCHLD is blocked too,
   as it is for an instant around a new thread or process, that's so only if the service then sleeps
   or computes for 50 ms before it dies. A second signal waits until that's known.

@@ -14,8 +14,9 @@ pub data Stat {
   state: u8 = 'S',
   session: Int = 0,
   threads: Int = 1,
-  cpu_time: Duration = 0s,   // its own, and that of the children that it has waited for
-  caught_signals: u64 = 0,   // a bit for each signal that has a handler
+  cpu_time: Duration = 0s,  // its own, and that of the children that it has waited for
+  caught_signals: u64 = 0,  // a bit for each signal that has a handler
+  ignored_signals: u64 = 0,
   blocked_signals: u64 = 0,  // each thread has its own, and a process shows its first thread's
 }
 
@@ -26,6 +27,7 @@ const clock_tick = 10ms
 pub fn Stat.is_alive(self) -> Bool { @state is not 'Z' | 'X' or @threads > 1 }
 
 pub fn Stat.catches(self, signal: Int) -> Bool { has_signal(@caught_signals, signal) }
+pub fn Stat.ignores(self, signal: Int) -> Bool { has_signal(@ignored_signals, signal) }
 pub fn Stat.blocks(self, signal: Int) -> Bool { has_signal(@blocked_signals, signal) }
 
 fn has_signal(mask: u64, signal: Int) -> Bool {
@@ -51,6 +53,7 @@ fn parse_stat(line: [u8]) -> Stat? {
     threads: try stat_field(fields, 20),
     cpu_time,
     caught_signals: try u64.of(try stat_field(fields, 34)),
+    ignored_signals: try u64.of(try stat_field(fields, 33)),
     blocked_signals: try u64.of(try stat_field(fields, 32)),
   }
 }

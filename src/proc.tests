@@ -10,14 +10,16 @@ test "a process can't forge its parent with its name" {
     threads: 3,
     cpu_time: 100ms,
     caught_signals: 0x10002,
+    ignored_signals: 0x4,
     blocked_signals: 0x4000,
   }
 }
 
-test "caught and blocked signals are told apart, and an ignored one is neither" {
+test "caught, ignored and blocked signals are told apart" {
   process = parse_stat(stat_line) else panic("the line is valid")
   signal = each(1, 2, 3, 15)
   expect process.catches(signal) == (signal == 2)
+  expect process.ignores(signal) == (signal == 3)
   expect process.blocks(signal) == (signal == 15)
 }
 

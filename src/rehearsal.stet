@@ -1,10 +1,25 @@
 // A first run of the service, which checks that it starts at all, and times its startup.
+import unix
 import ./options { Options }
+import ./proc
 import ./service { poll_interval, with_service }
 
-pub data WontStart { problem: Text, last_output: List<Text> }
+pub data WontStart { problem: Text, last_output: List<Text> = [] }
+
+// A child is started with the other stop signals as usual, but it would inherit an ignored SIGTERM,
+// and be blamed for not hearing it.
+fn check_signal(options: Options) {
+  if options.signal is :term
+      and proc.stat(Process.pid()) is some(tester)
+      and tester.ignores(options.signal.kind.number) {
+    fail WontStart {
+      problem: "the tester was started with SIGTERM ignored, which the service would inherit. Try `env --default-signal=TERM`",
+    }
+  }
+}
 
 pub fn time_startup(options: Options) -> Duration {
+  check_signal(options)
   (is_ready, took, is_running, last_output) = with_service(options, (edit service) => {
     while not service.has_been_ready()
         and service.is_running()
