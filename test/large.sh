@@ -12,3 +12,23 @@ card 1 --trial idle:0s --patience 60s --ready output:ready --keep data -- sh -c 
   wait'
 expect_line out 'left 300 processes running: .* and 295 more'
 expect_line out 'left 10,?001 stray files: junk, junk/1, '
+
+# in_time SCRIPT ARGUMENTS... grades a service that runs SCRIPT. Each of these takes a few seconds.
+in_time() {
+  script=$1
+  shift
+  timeout -s KILL 60 "$PROGRAM" --trial idle:0s --patience 60s --ready output:ready "$@" -- python3 -uc '
+import os, time
+def nest(top):
+    os.chdir(os.environ["SCRATCH"])
+    for name in [top] + ["in"] * 2999:
+        os.mkdir(name)
+        os.chdir(name)
+'"$script"'
+print("ready")
+time.sleep(600)' > out 2> err || [ $? = 1 ] || fail "$script: there was no report within a minute"
+  expect_nothing_left
+}
+
+in_time 'nest("junk")'
+expect_line out 'left 3,?000 stray files: junk, junk/in, '
