@@ -32,3 +32,18 @@ time.sleep(600)' > out 2> err || [ $? = 1 ] || fail "$script: there was no repor
 
 in_time 'nest("junk")'
 expect_line out 'left 3,?000 stray files: junk, junk/in, '
+
+# Lasting data may be as deep, and be declared in any way.
+in_time 'nest("junk"); nest("data"); open("a.db", "w")' --keep '**/*.db' --keep 'logs/*' --keep other
+expect_line out 'left 3,?000 stray files: junk, junk/in, '
+
+in_time 'nest("data"); os.chdir(os.environ["SCRATCH"]); os.symlink("data", "current"); os.mkdir("junk")' \
+  --keep current
+expect_line out 'left 1 stray file: junk$'
+
+# Or it may be behind a great many links.
+in_time '
+for number in range(3000):
+    open(f"{number}.blob", "w"), open(f"{number}.tmp", "w")
+    os.symlink(f"{number}.blob", f"{number}.db")' --keep '*.db'
+expect_line out 'left 3,?000 stray files: 0.tmp, 1.tmp, '
