@@ -2,8 +2,11 @@
 import error
 import exec
 import file_details
+import file_trees
 import io
+import system
 import tasks
+import unix
 import ./connections { Sockets }
 import ./evidence { BusyFile, Load, Look, Meter, Work }
 import ./family { Family }
@@ -108,20 +111,26 @@ pub data Files { paths: List<Text> = [], links: List<Link> = [] }
 pub fn Service.files(self) -> Files {
   if not io.exists(@scratch) { return Files {} }
   file_details.chmod(@scratch, 0o700)
-  top = io.Folder.open_to_edit(@scratch)
-  entries = top.walk(enter: folder => {
-    file_details.set_metadata(top, folder, mode: 0o700)
-    true
+  var files = Files {}, link_paths = List<Text>()
+
+  // Unlike io.walk, this keeps the folders above open, which is much quicker in a deep tree.
+  file_trees.walk_to_edit(@scratch, entry => {
+    if entry.event is :failed(reason) { fail file_trees.error_at(entry, reason) }
+    :found(kind) = entry.event else return :enter
+    if entry.name.is_empty() { return :enter }
+    path = system.decode_file_name(entry.relative_path)
+    if kind is :folder
+        and FileControl.chmod_in(entry.folder, entry.name, 0o700) is :failed(reason) {
+      fail file_trees.error_at(entry, reason)
+    }
+
+    if kind is :link { link_paths.push(path) }
+    files.paths.push(path)
+    :enter
   })
 
-  Files {
-    paths: entries.map(entry => entry.name),
-    links: entries.filter_map(entry => if entry.stat.kind is :link {
-      @link_at(entry.name)
-    } else {
-      none
-    }),
-  }
+  files.links = link_paths.filter_map(path => @link_at(path))
+  files
 }
 
 // Returns none if the link leads outside the scratch folder, to nothing, or round in a loop.
