@@ -135,12 +135,18 @@ pub fn Service.files(self) -> Files {
 
 // Returns none if the link leads outside the scratch folder, to nothing, or round in a loop.
 fn Service.link_at(self, path: Str) -> Link? {
-  target = file_details.resolve_inside_text(@scratch, path, :follow) catch e {
+  end = io.real_path(@path_through_links(path)) catch e {
     if e.reason is :denied | :missing | :not_folder | :invalid { return none } else { fail e }
   }
 
-  found = try io.Folder.open_to_read(@scratch).stat(target)
-  Link { path, target, is_to_folder: found.kind is :folder }
+  target = (try "{end}/".strip_prefix("{@scratch_name}/")).trim_suffix("/")
+  Link { path, target, is_to_folder: (try io.stat(@path_through_links(path))).kind is :folder }
+}
+
+// This is only for looking, since it follows the service's links wherever they lead.
+fn Service.path_through_links(self, name: Str) -> Path {
+  inside = @scratch.inside(name) else panic("the name is of something in the scratch folder")
+  inside.any_links()
 }
 
 // The command runs where the tester was run, so that its own files aren't taken for the service's.
@@ -213,10 +219,7 @@ fn Service.listens_on(edit self, port: Int) -> Bool {
 }
 
 fn Service.has_file(self, path: ScratchPath) -> Bool {
-  inside = @scratch.inside(path.name) else panic("a ScratchPath stays inside its folder")
-
-  // This only looks, so it may follow the service's links wherever they lead.
-  (io.stat_no_follow(inside.any_links()) is not none) catch e {
+  (io.stat_no_follow(@path_through_links(path.name)) is not none) catch e {
     // Where a folder above it should be, there's a file, or a link that goes round in a loop.
     if e.reason is :not_folder | :invalid { false } else { fail e }
   }

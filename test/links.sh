@@ -29,7 +29,7 @@ def check(number, outer, inner, declared):
         f"--keep={declared}", "--", "sh", "-c", f"{tree}; echo ready; exec sleep 600", "sh",
         outer, inner], capture_output=True, text=True)
     case = f"l -> {outer}, [a]/m -> {inner}, --keep {declared}\n{report.stdout}{report.stderr}"
-    assert "1 of 1" in report.stdout, case
+    assert "1 of 1" in report.stdout and not report.stderr, case
     stray = re.search("stray files?: (.*)", report.stdout)
     litter = stray[1].split(", ") if stray else []
     assert [name for name in files if name in litter] == [
