@@ -5,12 +5,19 @@
   `docker stop`, so passing it on to children is the service's job.
 - The spec doesn't say what counts as a good exit status. Status 0, death by the signal that was
   sent, and 128 plus that signal's number all pass. Dying of it under load with no handler doesn't.
-- Stray files are looked for only in the scratch folder, which is also the service's TMPDIR.
+- Stray files are looked for only in the scratch folder, which is also the service's TMPDIR. Java
+  ignores that, so a Java service that leaves files in /tmp gets an A. Should /tmp be watched too?
 - The spec doesn't say how to grade a service that crashes by itself before it's signaled. That's a
   missed moment and is retried, so one that crashes only now and then can still get an A, with
   just the count of retries to show for it. Rule 4 is applied to what follows the signal.
 - Should dropped requests lower the grade? They aren't looked for, and any handler counts, even a
-  runtime's own. README.md gives that limit.
+  runtime's own, or one that lets a second signal kill it in mid-work. README.md gives that limit.
+- Is the pause worth its side effect? It makes `epoll_wait` and `sigwaitinfo` fail with EINTR, so a
+  service that takes that for an error gets a C, though a plain SIGTERM would have stopped it well.
+  Without the pause, a service could change phase between the evidence and the signal.
+- Should an open connection be enough to count as busy? An idle keep-alive one is. So is a Unix
+  connection from someone else, if the work command holds any Unix socket, as Python's asyncio does.
+  The alternative is to need a busy file or a load.
 
 ## Rules that must always hold
 1. The tester never signals a process that my service or my work command didn't start, even one
@@ -41,6 +48,8 @@
 - Without `--work`, the busy phase is untested. The work command's own exit status isn't graded.
 - An open connection from the work command counts as busy, even between requests. For a Unix socket,
   /proc doesn't name the peer, so a newly accepted one counts while the work command holds any.
+- A child that nobody waits for adds to the load only while it's seen, in steps of 10 ms. So a
+  service that runs a stream of shorter ones can count as idle.
 - Only the main process is paused, so a child may finish its work in the instant between the
   evidence and the signal, and a child's very short requests may never be caught at all.
 - Without a busy file, the service is paused briefly many times until it's caught at work.
@@ -48,13 +57,17 @@
 - The work command is killed when the service's main process exits. A file that it put in the
   scratch folder is litter like any other.
 - A lock is an flock or fcntl lock that a survivor holds, on any file. A lock file that's merely
-  left on disk is litter. The descriptors of a process that hides them from this user aren't seen.
+  left on disk is litter. The descriptors of a process that hides them from this user aren't seen,
+  nor is a lock that's held only through a memory mapping, or on a path of over 4,095 bytes.
 - A `--keep` pattern starts at the top of the scratch folder. The folders above lasting data aren't
   litter, but what else is in them is.
 - A `--keep` that names a symbolic link, or goes through one, also keeps what that leads to. `**`
   doesn't go through links, and one that's merely inside a kept folder keeps nothing else.
 - A failure lists five names of each kind and counts the rest, and quotes the last three lines of
   the service's output.
-- Scratch folders are removed, lasting data and all. A tester that gets SIGKILL leaves its folder.
+- Scratch folders are removed, lasting data and all. A tester that gets SIGKILL or SIGQUIT leaves
+  its folder. If the service puts a file or a link in its folder's place, that's left, and the
+  tester stops with code 2.
+- The clock runs on while the tester is suspended, so a Ctrl-Z can make an exit look slow.
 - An interrupted tester clears up, prints no report and ends by that signal.
 - If a process can't be killed within 10 seconds, the tester says so and stops with code 2.

@@ -53,7 +53,8 @@ folder, which is also its `$SCRATCH` and `$TMPDIR`, so give it absolute paths as
 ## Evidence
 
 The tester pauses the service's main process with SIGSTOP, reads the evidence, sends the signal and
-lets it go on, so it can't slip into another phase in between.
+lets it go on, so it can't slip into another phase in between. As after Ctrl-Z, calls such as
+`epoll_wait` then fail with EINTR, and the service has to try them again.
 
 - **Startup:** it hasn't shown its sign of being ready.
 - **Idle:** it's ready, has been given no work, and has used at most 10% of a core over 200 ms.
@@ -79,10 +80,13 @@ the requests, and it can't tell your handler from a runtime's own. Node, Go and 
 that just ends the process. So an HTTP server in one of those whose author wrote no handler gets an
 A here, and not a C, though it drops every request in hand. Check that from a client yourself.
 
+Stray files are looked for only in the service's folder, so one that it leaves in /tmp isn't found.
+
 ## What's proved, and what's only tested
 
 The proofs are about the tester's own code, and trust what Linux tells it. The scripts in test/ run
-it on real processes, and need Python, curl and util-linux.
+it on real processes, and need Python, curl and util-linux. slow/trees.sh, which tries very large
+trees of files, is run by hand.
 
 **Grades**
 - Proved: a trial's grade is that of its worst fault. It's never an A if a stray file, a lock or a
@@ -103,13 +107,15 @@ it on real processes, and need Python, curl and util-linux.
   exited.
 - Proved: a service that was ever seen to be ready isn't counted as starting, even if its sign has
   gone since. One that has been given work isn't counted as idle, nor one that hasn't as busy.
-- Only tested: listing the threads, and reading the output, files, sockets and load. The tester
-  looks every few milliseconds, so a file or a port that comes and goes between two looks isn't seen.
+- Only tested: listing the threads, reading the output, files and sockets, and measuring the load.
+  The tester looks every few milliseconds, so a file or a port that comes and goes between two looks
+  isn't seen.
 
 **Lasting data**
 - Proved: a path that `--keep` names or matches, and anything below it, is never called litter. All
-  the rest that was listed is, but for the folders above lasting data.
-- Only tested: what a pattern matches, and that those folders are spared.
+  the rest that was listed is, but for the folders above lasting data, and what a `--keep` was found
+  to lead to through links.
+- Only tested: what a pattern matches, where a link leads, and that those folders are spared.
 
 **Strangers**
 - Proved: the tester signals a process that it found in /proc only by its number and start time
@@ -125,7 +131,12 @@ it on real processes, and need Python, curl and util-linux.
 - Proved: once the service is launched, its run ends with a sweep, even after an error or an
   interruption. A sweep succeeds only if it covered the work command too, and its last scan found
   none of their processes running.
-- Only tested: that nothing is then really left, even when the tester is interrupted or killed.
+- Proved: every run, graded or not, goes through the wait for the service's children, unless there's
+  an error or an interruption.
+- Only tested: how long that wait is, and that nothing is really left after the sweep, even when the
+  tester is interrupted or killed.
+- There's one known gap. If the service sends SIGKILL to its own parent, and the tester already had
+  a child when it started, then a process that the service has only just started can escape.
 
 **Repeating a failure**
 - Proved: for each failure, the printed report has the command that's built from that very trial,
