@@ -34,3 +34,9 @@ card() {
 
 expect_line() { grep -qE -- "$2" "$1" || fail "expected a line like '$2' in $1"; }
 expect_no_line() { ! grep -qE -- "$2" "$1" || fail "expected no line like '$2' in $1"; }
+
+# Checks that the report's failures, less their commands, are just what's on standard input.
+expect_failures() {
+  sed '/^Untested$/,$d' out | sed -n '/^[A-F]: /,$p' | sed '/^$/d; /^  repeat: /d' > failures
+  diff - failures || fail "those aren't the failures that were expected"
+}

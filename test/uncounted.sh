@@ -1,0 +1,74 @@
+#!/bin/sh
+# A crash or a hang fails the service even in a run that counts toward no phase.
+set -eu
+. "$(dirname "$0")/helpers.sh"
+
+expect_report() { diff - out || fail "that isn't the report that was expected"; }
+
+# on_first_job CODE ACTION grades a service that does ACTION on its first job, and is fine after.
+on_first_job() {
+  rm -rf once
+  card "$1" --trial busy:0s --ready output:ready --busy-file working \
+    --work 'if mkdir once 2> /dev/null; then touch "$SCRATCH/first"; else touch "$SCRATCH/job"; fi' \
+    -- sh -c "trap 'rm -f job working; exit 0' TERM; echo ready
+      while :; do [ -e first ] && $2; [ -e job ] && : > working; sleep 0.05; done"
+}
+
+on_first_job 1 'kill -SEGV $$'
+expect_line out '^busy +A +1 of 1 '
+expect_line out '^Overall: F \(1 missed moment retried\)$'
+expect_failures <<'END'
+F: uncounted, aiming for busy, 0s in
+  died of SIGSEGV before it was signaled
+  | ready
+END
+
+card 1 --trial idle:1s --ready output:ready -- \
+  sh -c "echo ready; sleep 0.4; echo 'panic: no disk'; exit 2"
+expect_line out '^idle +untested +0 of 1 '
+expect_line out '^Overall: incomplete, at best F, with idle untested \(3 missed moments retried\)$'
+expect_line out '^idle, 1 trial: the service exited before it was signaled$'
+expect_failures <<'END'
+F: uncounted, aiming for idle, 1s in
+  exited with status 2 before it was signaled
+  | ready
+  | panic: no disk
+END
+
+# Exiting by itself with status 0 is only a missed moment.
+on_first_job 0 'exit 0'
+expect_line out '^Overall: A \(1 missed moment retried\)$'
+expect_no_line out '^Failures'
+
+card 3 --trial idle:1s --ready output:ready -- sh -c 'echo ready; sleep 0.4; exit 0'
+expect_report <<'END'
+phase  grade     counted  twice  slowest  evidence
+idle   untested  0 of 1   0      -
+
+Overall: untested (3 missed moments retried)
+
+Untested
+
+idle, 1 trial: the service exited before it was signaled
+  | ready
+END
+
+# Nor is it failed for a bad status after the signal, or for litter.
+card 3 --trial startup:500ms --ready output:ready -- \
+  sh -c "trap 'exit 1' TERM; touch junk; sleep 0.2; echo ready; while :; do sleep 0.05; done"
+expect_report <<'END'
+phase    grade     counted  twice  slowest  evidence
+startup  untested  0 of 1   0      -
+
+Overall: untested (3 missed moments retried)
+
+Untested
+
+startup, 1 trial: the service was ready before it could be signaled
+  | ready
+END
+
+# A service that crashes before it's ready in the first run can't be tested at all.
+card 2 --ready output:ready -- sh -c 'kill -SEGV $$'
+expect_line err 'exited by itself'
+expect_report < /dev/null
