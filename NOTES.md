@@ -7,9 +7,6 @@
   sent, and 128 plus that signal's number all pass. Dying of it under load with no handler doesn't.
 - Stray files are looked for only in the scratch folder, which is also the service's TMPDIR. Java
   ignores that, so a Java service that leaves files in /tmp gets an A. Should /tmp be watched too?
-- The spec doesn't say how to grade a service that crashes by itself before it's signaled. That's a
-  missed moment and is retried, so one that crashes only now and then can still get an A, with
-  just the count of retries to show for it. Rule 4 is applied to what follows the signal.
 - Should dropped requests lower the grade? They aren't looked for, and any handler counts, even a
   runtime's own, or one that lets a second signal kill it in mid-work. README.md gives that limit.
 - Is the pause worth its side effect? It makes `epoll_wait` and `sigwaitinfo` fail with EINTR, so a
@@ -40,11 +37,13 @@
   or computes for 50 ms before it dies. A second signal waits until that's known.
 - A run that isn't graded is still sent the signal and given its grace period before it's killed,
   and its children get their `--linger`.
+- Failures in uncounted runs are listed before those in counted ones. With an untested phase, the
+  `Overall:` line reads "incomplete, at best F, with busy untested", as it does for a counted F.
 - A moment isn't retried if a wait for it used up `--patience`. A moment from `--trial` is retried
   with the same delay.
 - If the service exits before its second signal is due, the trial still counts for its phase, and is
   left out of the report's "twice" column.
-- A phase is graded on the trials that hit it. Its missed ones are listed, and don't fail the run.
+- A phase is graded on the trials that hit it. Its missed ones are listed, and don't lower it.
 - Without `--work`, the busy phase is untested. The work command's own exit status isn't graded.
 - An open connection from the work command counts as busy, even between requests. For a Unix socket,
   /proc doesn't name the peer, so a newly accepted one counts while the work command holds any.

@@ -30,8 +30,8 @@ Both of those get an A. Each failure comes with a command that repeats just its 
 The other samples get ready in the same way. `late-trap.sh` litters during startup, `jumpy.py`
 litters after a second signal, and `deaf.sh` never stops. `web.py 8123 careless` drops its work.
 
-The exit code is 0 if every phase got an A, 1 if any trial got less, 3 if none did but a phase is
-untested, and 2 if the test couldn't be run.
+The exit code is 1 if any trial got less than an A or an uncounted run failed. Otherwise it's 0 if
+every phase got an A, and 3 if one is untested. It's 2 if the test couldn't be run.
 
 ## Describing a service
 
@@ -74,6 +74,15 @@ A trial gets the grade of its worst fault, and a phase that of its worst trial.
 | C | left stray files, exited with another status, or died under load with no handler |
 | D | left a process running or a file lock held |
 | F | had to be killed, or died of another signal |
+
+An attempt that missed its moment is *uncounted*, and has no part in any phase's grade. But it fails
+if the service's main process ends before it's signaled, by any signal or with any status but 0.
+That makes the overall grade an F. A trial lists only the first of its attempts that failed so:
+
+    F: uncounted, aiming for busy, 0s in
+      died of SIGSEGV before it was signaled
+      | ready
+      repeat: ...
 
 **An A under load doesn't show that the work was finished.** The tester doesn't check what became of
 the requests, and it can't tell your handler from a runtime's own. Node, Go and Java each install one

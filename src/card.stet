@@ -1,6 +1,6 @@
 // What the trials showed, and the grades that they add up to.
 import ./evidence { Evidence }
-import ./grading { Grade, Phase, Shutdown }
+import ./grading { Dismissal, Grade, Phase, Shutdown }
 import ./plan { Trial }
 
 // A trial whose signal landed in the phase that it aimed for.
@@ -35,8 +35,16 @@ pub table MissReason | is_retried: Bool | description: Str {
 
 pub data Miss { reason: MissReason, last_output: List<Text> = [] }
 
+// A failure in a run that counts toward no phase. The command for `trial` repeats it.
+pub data UncountedFailure { trial: Trial, dismissal: Dismissal }
+
 // `untested` has the trials whose every attempt missed, each with its last miss.
-pub data Card { hits: List<Hit> = [], untested: List<(Trial, Miss)> = [], retries: Int = 0 }
+pub data Card {
+  hits: List<Hit> = [],
+  untested: List<(Trial, Miss)> = [],
+  uncounted_failures: List<UncountedFailure> = [],
+  retries: Int = 0,
+}
 
 // How many trials of this kind are on the card, whether hit or untested.
 pub spec fn Card.count_of(self, phase: Phase, gap: Duration?) -> Int {
@@ -61,6 +69,14 @@ pub fn Card.grade(self, phase: Phase) -> Grade? {
   grading.worst(@hits_in(phase).map(hit => hit.shutdown.grade()))
 }
 
+// Returns none if nothing was counted and nothing failed.
+pub fn Card.overall_grade(self) -> Grade? {
+  claim if not @uncounted_failures.is_empty() { result == :f }
+
+  if not @uncounted_failures.is_empty() { return :f }
+  grading.worst(Phase.all.filter_map(phase => @grade(phase)))
+}
+
 pub fn Card.hits_in(self, phase: Phase) -> List<Hit> {
   @hits.filter(hit => hit.trial.phase == phase)
 }
@@ -79,11 +95,13 @@ pub table Verdict | exit_code: u8 {
 }
 
 pub fn Card.verdict(self) -> Verdict {
-  claim (result == :failed) == @hits.any(hit => hit.shutdown.grade() != :a)
+  claim (result == :failed)
+    == (not @uncounted_failures.is_empty() or @hits.any(hit => hit.shutdown.grade() != :a))
   claim if result == :passed {
     every (trial, _) in @untested { @hits.any(hit => hit.evidence.phase == trial.phase) }
   }
 
+  if not @uncounted_failures.is_empty() { return :failed }
   if @hits.any(hit => hit.shutdown.grade() != :a) { return :failed }
   if @untested_phases().is_empty() { :passed } else { :incomplete }
 }

@@ -22,3 +22,14 @@ test "a phase that was always missed isn't passed" {
   expect Card { hits, untested: [missed(:busy)] }.verdict() == :incomplete
   expect Card { hits: [idle_hit(:hung)], untested: [missed(:busy)] }.verdict() == :failed
 }
+
+test "a failure in an uncounted run fails the card, and lowers no phase" {
+  failed = UncountedFailure {
+    trial: Trial { phase: :idle, delay: 0s },
+    dismissal: Dismissal { was_signaled: false, exit: :signal(11) },
+  }
+
+  card = Card { hits: [idle_hit(:status(0))], uncounted_failures: [failed] }
+  expect card.verdict() == :failed and card.overall_grade() == :f
+  expect card.grade(:idle) == :a
+}

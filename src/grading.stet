@@ -107,6 +107,11 @@ pub fn Shutdown.grade(self) -> Grade {
   worst(@faults().map(fault => fault.grade)) else :a
 }
 
+// How the service's main process ended in a run that counts toward no phase.
+pub data Dismissal { was_signaled: Bool, exit: Exit, last_output: List<Text> = [] }
+
+pub fn Dismissal.has_failed(self) -> Bool { not @was_signaled and @exit != :status(0) }
+
 // Returns none if there are no grades, since no evidence isn't a pass.
 pub fn worst(grades: [Grade]) -> Grade? {
   claim (result is none) == grades.is_empty()

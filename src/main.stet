@@ -29,6 +29,9 @@ claim never uses Exec.adopt_orphans except [job.adopt_strays]
 claim never uses job.Job.start except [service.launch, service.Service.start_work]
 claim never uses service.launch except [service.with_service]
 
+// Every run is the first run or an attempt at a trial.
+claim never uses service.with_service except [rehearsal.time_startup, trial.run]
+
 // The service is rehearsed even if the author chose the trials, to see that it starts at all.
 fn choose_trials(options: Options) -> List<Trial> {
   claim if succeeds and not options.trials.is_empty() { result == options.trials }

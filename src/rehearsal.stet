@@ -2,7 +2,7 @@
 import unix
 import ./options { Options }
 import ./proc
-import ./service { poll_interval, with_service }
+import ./service { Service, poll_interval, with_service }
 
 pub data WontStart { problem: Text, last_output: List<Text> = [] }
 
@@ -19,6 +19,8 @@ fn check_signal(options: Options) {
 }
 
 pub fn time_startup(options: Options) -> Duration {
+  claim if succeeds { Service.wait_for_children returned _ }
+
   check_signal(options)
   (is_ready, took, is_running, last_output) = with_service(options, (edit service) => {
     while not service.has_been_ready()
@@ -27,7 +29,15 @@ pub fn time_startup(options: Options) -> Duration {
       service.wait(poll_interval)
     }
 
-    (service.has_been_ready(), service.age(), service.is_running(), service.job.output.last_lines())
+    seen = (
+      service.has_been_ready(),
+      service.age(),
+      service.is_running(),
+      service.job.output.last_lines(),
+    )
+
+    _ = service.dismiss()
+    seen
   })
 
   if is_ready and is_running { return took }

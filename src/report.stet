@@ -2,8 +2,8 @@
 import printf
 import unicode
 import unix
-import ./card { Card, Hit, Miss }
-import ./grading { Fault, Phase, Shutdown }
+import ./card { Card, Hit, Miss, UncountedFailure }
+import ./grading { Exit, Fault, Phase, Shutdown }
 import ./plan { Trial }
 
 // `repeat` returns the command that runs one trial again, from the folder `run_from`.
@@ -11,6 +11,8 @@ pub fn text(card: Card, run_from: Str, repeat: fn(Trial) -> Text) -> Text {
   claim every hit in card.hits {
     hit.shutdown.grade() == :a or result.contains(repeat(hit.trial))
   }
+
+  claim every failed in card.uncounted_failures { result.contains(repeat(failed.trial)) }
 
   grades(card) + "\n{overall(card)}\n" + failures(card, run_from, repeat) + misses(card)
 }
@@ -20,14 +22,18 @@ fn failures(card: Card, run_from: Str, repeat: fn(Trial) -> Text) -> Text {
     hit.shutdown.grade() == :a or result.contains(repeat(hit.trial))
   }
 
-  failed = card.hits.filter(hit => hit.shutdown.grade() != :a)
-  if failed.is_empty() { return "" }
-  var report = "\nFailures (repeat them from {run_from})\n"
-  for done, hit in failed {
-    invariant every earlier in failed[..done] { report.contains(repeat(earlier.trial)) }
+  claim every failed in card.uncounted_failures { result.contains(repeat(failed.trial)) }
 
-    heading = "\n{failure(hit)}  repeat: "
-    command = repeat(hit.trial)
+  bad_hits = card.hits.filter(hit => hit.shutdown.grade() != :a)
+  entries = card.uncounted_failures.map(failed => (uncounted_failure(failed), failed.trial))
+    + bad_hits.map(hit => (failure(hit), hit.trial))
+  if entries.is_empty() { return "" }
+  var report = "\nFailures (repeat them from {run_from})\n"
+  for done, (account, trial) in entries {
+    invariant every (_, earlier) in entries[..done] { report.contains(repeat(earlier)) }
+
+    heading = "\n{account}  repeat: "
+    command = repeat(trial)
     entry = heading + command + "\n"
     proof contains_middle(heading, command, "\n")
     report.add(entry)
@@ -80,9 +86,8 @@ fn grades(card: Card) -> Text {
 }
 
 fn overall(card: Card) -> Text {
-  grade = grading.worst(Phase.all.filter_map(phase => card.grade(phase)))
   untested = card.untested_phases().map(phase => phase.name).join(" and ")
-  var line = match grade {
+  var line = match card.overall_grade() {
     none => "Overall: untested"
     some(worst) if untested.is_empty() => "Overall: {worst.letter}"
     some(worst) => "Overall: incomplete, at best {worst.letter}, with {untested} untested"
@@ -101,6 +106,12 @@ fn failure(hit: Hit) -> Text {
   lines + quoted(hit.last_output)
 }
 
+fn uncounted_failure(failed: UncountedFailure) -> Text {
+  dismissal = failed.dismissal
+  fault = "{ending(dismissal.exit)} before it was signaled"
+  "F: uncounted, aiming for {moment(failed.trial)}\n  {fault}\n{quoted(dismissal.last_output)}"
+}
+
 fn moment(trial: Trial) -> Text { "{trial.phase.name}, {trial.delay} in" }
 
 fn second_signal(hit: Hit) -> Text {
@@ -115,17 +126,17 @@ fn second_signal(hit: Hit) -> Text {
 fn explain(fault: Fault, shutdown: Shutdown) -> Text {
   match fault {
     :hung => "was still running after {shutdown.grace}, and had to be killed"
-    :crashed | :bad_status => ending(shutdown)
+    :crashed | :bad_status => ending(shutdown.exit)
     :survivors => "left {listing(shutdown.survivors, "process running", "processes running")}"
     :locks => "left {listing(shutdown.locks, "lock held", "locks held")}"
-    :cut_off => "{ending(shutdown)} in the middle of its work, with no handler"
+    :cut_off => "{ending(shutdown.exit)} in the middle of its work, with no handler"
     :litter => "left {listing(shutdown.litter, "stray file", "stray files")}"
     :slow => "took {in_ms(shutdown.took)}, which is over half of its {shutdown.grace}"
   }
 }
 
-fn ending(shutdown: Shutdown) -> Text {
-  match shutdown.exit {
+fn ending(exit: Exit) -> Text {
+  match exit {
     :status(code) => "exited with status {code}"
     :signal(number) => "died of {signal_name(number)}"
     :hung => "didn't exit"

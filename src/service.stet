@@ -10,6 +10,7 @@ import unix
 import ./connections { Sockets }
 import ./evidence { BusyFile, Load, Look, Meter, Work }
 import ./family { Family }
+import ./grading { Dismissal }
 import ./job { Job }
 import ./litter { Link, ScratchPath }
 import ./options { Options }
@@ -50,16 +51,9 @@ type Worker { job: Job, look_before: Look, sockets_before: Sockets }
 pub fn with_service<T: Owned, E>(options: Options, use: fn(edit Service) -> T fails E) -> T {
   claim after launch(_, _) returned _ { Service.sweep called }
 
-  // Graded or not, a run that goes as planned gives the service's children their time to exit.
-  claim if succeeds { Service.wait_for_children returned _ }
-
   io.with_temp_folder(scratch => {
     var service = launch(options, scratch)
-    outcome = {
-      used = use(edit service)
-      service.dismiss()
-      used
-    } catch e {
+    outcome = use(edit service) catch e {
       service.sweep()
       fail e
     }
@@ -346,12 +340,18 @@ pub fn Service.wait_for_children(edit self) {
   while not @job.has_ended() and @age() < deadline { @wait(poll_interval) }
 }
 
-// Stops a run that hasn't been graded. It gets as long as a graded one, since killing it or its
+// Stops a run that counts toward no phase. It gets as long as a graded one, since killing it or its
 // children could leave something outside its folder that would spoil the next trial.
-fn Service.dismiss(edit self) {
-  if @tell_to_stop() and not @wait_for_exit(@options.grace) { @kill_main() }
+pub fn Service.dismiss(edit self) -> Dismissal {
+  claim if succeeds { result.was_signaled == Service.tell_to_stop returned true }
+  claim if succeeds { last Job.sweep returned some(exit) and result.exit == exit }
+
+  was_signaled = @tell_to_stop()
+  if was_signaled and not @wait_for_exit(@options.grace) { @kill_main() }
   @stop_work()
   @wait_for_children()
+  exit = @job.sweep() else panic("nothing has swept the service yet")
+  Dismissal { was_signaled, exit, last_output: @job.output.last_lines() }
 }
 
 // Kills the main process alone, as a supervisor would once the grace period is over.

@@ -1,8 +1,8 @@
 // Runs a trial: waits for its moment, signals the service, and records how it shuts down.
-import ./card { Card, Hit, Miss, MissReason }
+import ./card { Card, Hit, Miss, MissReason, UncountedFailure }
 import ./defense
 import ./evidence { Evidence, Look }
-import ./grading { Exit, Phase, Shutdown }
+import ./grading { Dismissal, Exit, Phase, Shutdown }
 import ./job { Job }
 import ./leftovers
 import ./litter
@@ -11,7 +11,7 @@ import ./plan { Trial }
 import ./proc
 import ./service { Paused, Service, poll_interval, with_service }
 
-type Outcome = hit(Hit) | miss(Miss)
+type Outcome = hit(Hit) | miss(Miss, Dismissal)
 
 // Makes the attempts in turn until one hits its phase, and adds the result to the card.
 pub fn run(options: Options, attempts: [Trial], edit card: Card) {
@@ -37,6 +37,7 @@ pub fn run(options: Options, attempts: [Trial], edit card: Card) {
 
   claim before attempt(_, _) { not attempt returned :hit(_) }
 
+  var has_failed = false
   for index, trial in attempts {
     if trial.phase is :busy and options.work is none {
       return card.untested.push((attempts[0], Miss { reason: :no_work }))
@@ -44,8 +45,16 @@ pub fn run(options: Options, attempts: [Trial], edit card: Card) {
 
     match with_service(options, (edit service) => attempt(edit service, trial)) {
       :hit(hit) => return card.hits.push(hit)
-      :miss(miss) if miss.reason.is_retried and index + 1 < attempts.size => card.retries += 1
-      :miss(miss) => return card.untested.push((attempts[0], miss))
+      :miss(miss, dismissal) => {
+        if dismissal.has_failed() and not has_failed {
+          card.uncounted_failures.push(UncountedFailure { trial, dismissal })
+          has_failed = true
+        }
+
+        is_retried = miss.reason.is_retried and index + 1 < attempts.size
+        if not is_retried { return card.untested.push((attempts[0], miss)) }
+        card.retries += 1
+      }
     }
   }
 }
@@ -57,10 +66,13 @@ fn attempt(edit service: Service, trial: Trial) -> Outcome {
     hit.trial == trial and last watch_shutdown returned shutdown and hit.shutdown == shutdown
   }
 
+  // Hit or missed, a run that goes as planned gives the service's children their time to exit.
+  claim if succeeds { Service.wait_for_children returned _ }
+
   landing = signal_at_moment(edit service, trial) catch MissReason(reason) {
     work_output = service.last_work_output().map(line => "work: {line}")
     last_output = service.job.output.last_lines() + work_output
-    return :miss(Miss { reason, last_output })
+    return :miss(Miss { reason, last_output }, service.dismiss())
   }
 
   shutdown = watch_shutdown(edit service, trial, landing)

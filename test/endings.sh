@@ -25,13 +25,13 @@ early() {
 
     for mess in : 'touch junk; (setsid sleep 600 &)'; do
       if [ $# = 1 ]; then
-        scripted 3 "$phase:5m" "$good" "$mess; $reach; $1"
+        scripted 3 "$phase:300s" "$good" "$mess; $reach; $1"
         expect_failures < /dev/null
       else
-        scripted 1 "$phase:5m" "$good" "$mess; $reach; $1"
+        scripted 1 "$phase:300s" "$good" "$mess; $reach; $1"
         expect_line out "^Overall: incomplete, at best F, with $phase untested "
         {
-          echo "F: uncounted, aiming for $phase, 5m in"
+          echo "F: uncounted, aiming for $phase, 300s in"
           echo "  $2 before it was signaled"
           [ "$phase" = startup ] || echo '  | ready'
         } | expect_failures

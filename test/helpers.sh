@@ -37,6 +37,6 @@ expect_no_line() { ! grep -qE -- "$2" "$1" || fail "expected no line like '$2' i
 
 # Checks that the report's failures, less their commands, are just what's on standard input.
 expect_failures() {
-  sed '/^Untested$/,$d' out | sed -n '/^[A-F]: /,$p' | sed '/^$/d; /^  repeat: /d' > failures
+  sed '/^Untested$/,$d' out | sed -n '/^[A-F]: /,$p' | sed '/^  repeat: /,/^$/d' > failures
   diff - failures || fail "those aren't the failures that were expected"
 }

@@ -35,6 +35,11 @@ F: uncounted, aiming for idle, 1s in
   | panic: no disk
 END
 
+# This holds up its parent, so it's still a zombie when the tester would have told it to stop.
+card 1 --trial idle:300s --ready output:ready -- sh -c 'echo ready; sleep 0.5
+  parent=$PPID; (sleep 0.3; kill -CONT $parent) & kill -STOP $parent; exit 2'
+expect_line out '^  exited with status 2 before it was signaled$'
+
 # Exiting by itself with status 0 is only a missed moment.
 on_first_job 0 'exit 0'
 expect_line out '^Overall: A \(1 missed moment retried\)$'
