@@ -40,6 +40,27 @@ card 1 --trial idle:300s --ready output:ready -- sh -c 'echo ready; sleep 0.5
   parent=$PPID; (sleep 0.3; kill -CONT $parent) & kill -STOP $parent; exit 2'
 expect_line out '^  exited with status 2 before it was signaled$'
 
+# This loses a signal that comes just after it's ready, as the first run's does.
+card 1 --trial idle:1s --grace 1s --ready output:ready -- \
+  sh -c "trap '' TERM; echo ready; sleep 0.5; trap - TERM; exec sleep 600"
+expect_line out '^idle +A +1 of 1 '
+expect_line out '^Overall: F$'
+expect_failures <<'END'
+F: uncounted, first run
+  was still running after 1s, and had to be killed
+  | ready
+END
+
+card 1 --trial busy:0s --ready output:ready --work 'touch "$SCRATCH/job"' -- \
+  sh -c 'trap "[ -e job ] && kill -SEGV $$; exit 0" TERM; echo ready; while :; do sleep 0.05; done'
+expect_line out '^busy +untested +0 of 1 '
+expect_line out '^Overall: incomplete, at best F, with busy untested \(3 missed moments retried\)$'
+expect_failures <<'END'
+F: uncounted, aiming for busy, 0s in
+  died of SIGSEGV
+  | ready
+END
+
 # Exiting by itself with status 0 is only a missed moment.
 on_first_job 0 'exit 0'
 expect_line out '^Overall: A \(1 missed moment retried\)$'
