@@ -141,6 +141,9 @@ fn main() -> u8 {
     shutdown.grade() == :a or result != 0
   }
 
+  // A service that had to be killed never passes, whichever run that was in.
+  claim service.Service.kill_main never called or result != 0
+
   // Nor does it pass with a phase that was only ever missed.
   claim every run_trials(_, _) returned card {
     result != 0 or every (missed, _) in card.untested {
