@@ -23,20 +23,23 @@
    with no such trial is untested, and never passed.
 3. Files that I declared as lasting data are never called litter.
 4. A service that hangs, crashes, or leaves a file, a lock or a process behind never gets an A, and
-   a good trial never hides a bad one.
+   a good trial never hides a bad one. If it crashed or hung in any run, counted or not, I never get
+   exit code 0 or an overall A. A file, a lock or a process is held against it only in a counted run.
 5. Nothing that a trial started is still running when the tester ends, even if it started a session
    of its own.
-6. Every failure comes with a command that repeats its trial.
+6. Every failure comes with a command that repeats it.
 
 ## Other rules
-- An ungraded first run times the startup, and the startup trials are spread over that time. If the
-  service doesn't get ready in that run, or exits, the tester stops with code 2.
+- The first run times the startup, and the startup trials are spread over that time. If the service
+  doesn't get ready in that run, or exits by itself, the tester stops with code 2 and no report.
 - If SIGTERM is to be sent and the tester was started with it ignored, it stops with code 2.
 - A signal that all the service's threads are blocking counts as handled. If SIGCHLD is blocked too,
   as it is for an instant around a new thread or process, that's so only if the service then sleeps
   or computes for 50 ms before it dies. A second signal waits until that's known.
-- A run that isn't graded is still sent the signal and given its grace period before it's killed,
-  and its children get their `--linger`.
+- An uncounted run is sent the signal once, even if its trial has a second, and is given its grace
+  period before it's killed. Its children get their `--linger`.
+- A main process has ended once Linux has finished with it. One that's still on its way out when the
+  signal is sent counts as signaled, so a bad status doesn't fail its run if that's uncounted.
 - Failures in uncounted runs are listed before those in counted ones. With an untested phase, the
   `Overall:` line reads "incomplete, at best F, with busy untested", as it does for a counted F.
 - A moment isn't retried if a wait for it used up `--patience`. A moment from `--trial` is retried

@@ -75,9 +75,16 @@ A trial gets the grade of its worst fault, and a phase that of its worst trial.
 | D | left a process running or a file lock held |
 | F | had to be killed, or died of another signal |
 
-An attempt that missed its moment is *uncounted*, and has no part in any phase's grade. But it fails
-if the service's main process ends before it's signaled, by any signal or with any status but 0.
-That makes the overall grade an F. A trial lists only the first of its attempts that failed so:
+The tester begins with a first run, which times the startup and is signaled as soon as it's ready.
+That run and any attempt that missed its moment are *uncounted*, and have no part in a phase's grade.
+But one fails if the service's main process:
+
+- ends before it's signaled, by any signal or with any status but 0; or
+- is signaled, and then has to be killed, or dies of a different signal.
+
+Nothing else fails it. Such a failure makes the overall grade an F and the exit code 1. A trial lists
+only the first of its attempts that failed so, and the first run has the first trial's command.
+A service that exits or doesn't get ready in the first run can't be tested, so that gives code 2.
 
     F: uncounted, aiming for busy, 0s in
       died of SIGSEGV before it was signaled
@@ -106,6 +113,12 @@ trees of files, is run by hand.
 - Proved: a phase's grade is that of its worst trial with evidence of that phase, and it has no
   grade without one. The exit code isn't 0 if any counted trial got less than an A, or if a phase
   was only ever missed.
+- Proved: if the service had to be killed in any run, the exit code isn't 0. If an uncounted run
+  failed, by the rule above, the exit code isn't 0 either, and any report's overall grade is an F.
+- Proved: a trial with failed attempts has just one of them on the card, with that attempt's delay.
+  No uncounted failure is on the card unless a run failed.
+- Only tested: that it's the first such attempt, and telling whether the service had already ended
+  when it was signaled.
 - Only tested: finding the files, locks and survivors, timing the exit, telling whether the service
   had a handler, that second signals arrive separately, and the wording of the report and its table.
 
@@ -140,7 +153,7 @@ trees of files, is run by hand.
 - Proved: once the service is launched, its run ends with a sweep, even after an error or an
   interruption. A sweep succeeds only if it covered the work command too, and its last scan found
   none of their processes running.
-- Proved: every run, graded or not, goes through the wait for the service's children, unless there's
+- Proved: every run, counted or not, goes through the wait for the service's children, unless there's
   an error or an interruption.
 - Only tested: how long that wait is, and that nothing is really left after the sweep, even when the
   tester is interrupted or killed.
@@ -148,7 +161,7 @@ trees of files, is run by hand.
   a child when it started, then a process that the service has only just started can escape.
 
 **Repeating a failure**
-- Proved: for each failure, the printed report has the command that's built from that very trial,
-  with its second signal, and from the run's own options.
-- Only tested: that the command spells those out properly, on generated settings, and that a shell
-  that runs it repeats the failure.
+- Proved: for each failure, counted or not, the printed report has the command that's built from its
+  trial, with its second signal, and from the run's own options.
+- Only tested: that the command spells those out properly, on generated settings, that a shell that
+  runs it repeats the failure, and that the first run is given the first trial's.

@@ -36,7 +36,7 @@ pub table MissReason | is_retried: Bool | description: Str {
 pub data Miss { reason: MissReason, last_output: List<Text> = [] }
 
 // A failure in a run that counts toward no phase. The command for `trial` repeats it.
-pub data UncountedFailure { trial: Trial, dismissal: Dismissal }
+pub data UncountedFailure { trial: Trial, dismissal: Dismissal, is_first_run: Bool = false }
 
 // `untested` has the trials whose every attempt missed, each with its last miss.
 pub data Card {
@@ -72,6 +72,9 @@ pub fn Card.grade(self, phase: Phase) -> Grade? {
 // Returns none if nothing was counted and nothing failed.
 pub fn Card.overall_grade(self) -> Grade? {
   claim if not @uncounted_failures.is_empty() { result == :f }
+  claim every hit in @hits {
+    result is some(grade) and not hit.shutdown.grade().is_worse_than(grade)
+  }
 
   if not @uncounted_failures.is_empty() { return :f }
   grading.worst(Phase.all.filter_map(phase => @grade(phase)))

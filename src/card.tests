@@ -26,7 +26,7 @@ test "a phase that was always missed isn't passed" {
 test "a failure in an uncounted run fails the card, and lowers no phase" {
   failed = UncountedFailure {
     trial: Trial { phase: :idle, delay: 0s },
-    dismissal: Dismissal { was_signaled: false, exit: :signal(11) },
+    dismissal: Dismissal { signal: 15, grace: 1s, was_signaled: false, exit: :signal(11) },
   }
 
   card = Card { hits: [idle_hit(:status(0))], uncounted_failures: [failed] }

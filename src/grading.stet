@@ -108,9 +108,30 @@ pub fn Shutdown.grade(self) -> Grade {
 }
 
 // How the service's main process ended in a run that counts toward no phase.
-pub data Dismissal { was_signaled: Bool, exit: Exit, last_output: List<Text> = [] }
+pub data Dismissal {
+  signal: u8,
+  grace: Duration,
+  was_signaled: Bool,  // false if it had already ended
+  exit: Exit,
+  last_output: List<Text> = [],
+}
 
-pub fn Dismissal.has_failed(self) -> Bool { not @was_signaled and @exit != :status(0) }
+pub fn Dismissal.has_failed(self) -> Bool {
+  claim if not @was_signaled { result == (@exit != :status(0)) }
+
+  // After the signal, it fails for just what would have got an F in a counted run.
+  claim every counted: Shutdown {
+    if @was_signaled and counted.exit == @exit and counted.signal == @signal {
+      result == (counted.grade() == :f)
+    }
+  }
+
+  match @exit {
+    :status(code) => not @was_signaled and code != 0
+    :signal(number) => not @was_signaled or number != Int(@signal)
+    :hung => true
+  }
+}
 
 // Returns none if there are no grades, since no evidence isn't a pass.
 pub fn worst(grades: [Grade]) -> Grade? {

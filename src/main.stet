@@ -6,15 +6,15 @@ import sockets
 import system
 import tasks
 import unix
-import ./card { Card }
+import ./card { Card, UncountedFailure }
 import ./family { Family }
-import ./grading { Phase }
+import ./grading { Dismissal, Phase }
 import ./job
 import ./options { Options }
 import ./plan { Trial }
 import ./rehearsal
 import ./report
-import ./service
+import ./service { Service }
 import ./trial
 
 // A signal that the tester sends by number always goes with the process's start time.
@@ -26,25 +26,23 @@ claim never uses Exec.signal except [job.Job.sweep, job.kill_strays]
 claim never uses Exec.adopt_orphans except [job.adopt_strays]
 
 // Every command is started for a service, and is swept away with it.
-claim never uses job.Job.start except [service.launch, service.Service.start_work]
+claim never uses job.Job.start except [service.launch, Service.start_work]
 claim never uses service.launch except [service.with_service]
 
 // Every run is the first run or an attempt at a trial.
-claim never uses service.with_service except [rehearsal.time_startup, trial.run]
+claim never uses service.with_service except [rehearsal.run, trial.run]
 
-// The service is rehearsed even if the author chose the trials, to see that it starts at all.
-fn choose_trials(options: Options) -> List<Trial> {
+fn choose_trials(options: Options, startup_time: Duration) -> List<Trial> {
   claim if succeeds and not options.trials.is_empty() { result == options.trials }
   claim if succeeds and options.trials.is_empty() {
     last plan.trials(rounds, _) returned planned and rounds == options.rounds and result == planned
   }
 
-  startup_time = rehearsal.time_startup(options)
   are_chosen = not options.trials.is_empty()
   if are_chosen { options.trials } else { plan.trials(Int(options.rounds), startup_time) }
 }
 
-fn run_trials(options: Options, trials: [Trial]) -> Card {
+fn run_trials(options: Options, trials: [Trial], first_run: Dismissal) -> Card {
   // Each trial is on the card once, under its own phase and with its own second signal.
   claim if succeeds {
     every phase: Phase, gap: Duration? {
@@ -59,6 +57,14 @@ fn run_trials(options: Options, trials: [Trial]) -> Card {
     }
   }
 
+  // Nor is a failure in an uncounted run, and none is made up.
+  claim if succeeds {
+    result.uncounted_failures.is_empty()
+      == not (first_run.has_failed() or trial.has_failed_a_dismissal())
+  }
+
+  claim if succeeds and Service.kill_main called { result.verdict() == :failed }
+
   claim if succeeds {
     every planned in trials { Trial.attempts(planned, _) called }
   }
@@ -70,7 +76,24 @@ fn run_trials(options: Options, trials: [Trial]) -> Card {
 
   are_chosen = not options.trials.is_empty()
   var card = Card {}
+
+  // Any trial's command would repeat this, since each makes a first run.
+  if first_run.has_failed() {
+    card.uncounted_failures.push(UncountedFailure {
+      trial: trials[0],
+      dismissal: first_run,
+      is_first_run: true,
+    })
+  }
+
   for index, planned in trials {
+    invariant card.uncounted_failures.is_empty()
+      == not (first_run.has_failed() or trial.has_failed_a_dismissal())
+    invariant Service.kill_main never called or card.verdict() == :failed
+    invariant every trial.watch_shutdown(_, _, _) returned shutdown {
+      card.hits.any(hit => hit.shutdown == shutdown)
+    }
+
     if Terminal.is_terminal(:error) {
       io.print_error("trial {index + 1} of {trials.size}: {planned}")
     }
@@ -90,8 +113,16 @@ fn run(options: Options) -> u8 {
     every trial.watch_shutdown(_, _, _) returned shutdown { shutdown.grade() == :a or result == 1 }
   }
 
+  // A crash or a hang in an uncounted run makes the overall grade an F, and the exit code 1.
   claim if succeeds {
-    last choose_trials returned trials and run_trials(_, trials) returned _
+    last run_trials returned card
+      and (not trial.has_failed_a_dismissal() or (card.overall_grade() == :f and result == 1))
+  }
+
+  claim if succeeds and Service.kill_main called { result == 1 }
+
+  claim if succeeds {
+    last choose_trials returned trials and run_trials(_, trials, _) returned _
   }
 
   claim before service.launch(given, _) { identical(given, options) }
@@ -105,12 +136,18 @@ fn run(options: Options) -> u8 {
       and every hit in card.hits {
         hit.shutdown.grade() == :a or text.contains(options.command_to_repeat(tester, hit.trial))
       }
+      and every failed in card.uncounted_failures {
+        text.contains(options.command_to_repeat(tester, failed.trial))
+      }
   }
 
   tester = tester_name()
   folder = io.real_path(".")
   job.adopt_strays()
-  card = run_trials(options, choose_trials(options))
+
+  // The service is rehearsed even if the author chose the trials, to see that it starts at all.
+  first_run = rehearsal.run(options)
+  card = run_trials(options, choose_trials(options, first_run.startup_time), first_run.dismissal)
   text = report.text(card, folder, failed => options.command_to_repeat(tester, failed))
 
   // An argument that isn't UTF-8 has to be printed as it was given, or it couldn't be repeated.
@@ -142,10 +179,13 @@ fn main() -> u8 {
   }
 
   // A service that had to be killed never passes, whichever run that was in.
-  claim service.Service.kill_main never called or result != 0
+  claim Service.kill_main never called or result != 0
+
+  // Nor does one that crashed in an uncounted run, before the signal or after it.
+  claim not trial.has_failed_a_dismissal() or result != 0
 
   // Nor does it pass with a phase that was only ever missed.
-  claim every run_trials(_, _) returned card {
+  claim every run_trials(_, _, _) returned card {
     result != 0 or every (missed, _) in card.untested {
       card.hits.any(hit => hit.evidence.phase == missed.phase)
     }

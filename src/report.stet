@@ -108,8 +108,14 @@ fn failure(hit: Hit) -> Text {
 
 fn uncounted_failure(failed: UncountedFailure) -> Text {
   dismissal = failed.dismissal
-  fault = "{ending(dismissal.exit)} before it was signaled"
-  "F: uncounted, aiming for {moment(failed.trial)}\n  {fault}\n{quoted(dismissal.last_output)}"
+  run = if failed.is_first_run { "first run" } else { "aiming for {moment(failed.trial)}" }
+  fault = match dismissal.exit {
+    :hung => hang(dismissal.grace)
+    _ if dismissal.was_signaled => ending(dismissal.exit)
+    else => "{ending(dismissal.exit)} before it was signaled"
+  }
+
+  "F: uncounted, {run}\n  {fault}\n{quoted(dismissal.last_output)}"
 }
 
 fn moment(trial: Trial) -> Text { "{trial.phase.name}, {trial.delay} in" }
@@ -125,7 +131,7 @@ fn second_signal(hit: Hit) -> Text {
 
 fn explain(fault: Fault, shutdown: Shutdown) -> Text {
   match fault {
-    :hung => "was still running after {shutdown.grace}, and had to be killed"
+    :hung => hang(shutdown.grace)
     :crashed | :bad_status => ending(shutdown.exit)
     :survivors => "left {listing(shutdown.survivors, "process running", "processes running")}"
     :locks => "left {listing(shutdown.locks, "lock held", "locks held")}"
@@ -134,6 +140,8 @@ fn explain(fault: Fault, shutdown: Shutdown) -> Text {
     :slow => "took {in_ms(shutdown.took)}, which is over half of its {shutdown.grace}"
   }
 }
+
+fn hang(grace: Duration) -> Text { "was still running after {grace}, and had to be killed" }
 
 fn ending(exit: Exit) -> Text {
   match exit {

@@ -344,14 +344,27 @@ pub fn Service.wait_for_children(edit self) {
 // children could leave something outside its folder that would spoil the next trial.
 pub fn Service.dismiss(edit self) -> Dismissal {
   claim if succeeds { result.was_signaled == Service.tell_to_stop returned true }
-  claim if succeeds { last Job.sweep returned some(exit) and result.exit == exit }
+  claim if succeeds { result.signal == @options.signal.kind.number }
+
+  // A service that had to be killed has hung, and any other is judged on how it really ended.
+  claim if succeeds and Service.kill_main called { result.exit == :hung }
+  claim if succeeds and Service.kill_main never called {
+    last Job.sweep returned some(ending) and result.exit == ending
+  }
 
   was_signaled = @tell_to_stop()
-  if was_signaled and not @wait_for_exit(@options.grace) { @kill_main() }
+  has_hung = was_signaled and not @wait_for_exit(@options.grace)
+  if has_hung { @kill_main() }
   @stop_work()
   @wait_for_children()
   exit = @job.sweep() else panic("nothing has swept the service yet")
-  Dismissal { was_signaled, exit, last_output: @job.output.last_lines() }
+  Dismissal {
+    signal: u8(@options.signal.kind.number),
+    grace: @options.grace,
+    was_signaled,
+    exit: if has_hung { :hung } else { exit },
+    last_output: @job.output.last_lines(),
+  }
 }
 
 // Kills the main process alone, as a supervisor would once the grace period is over.

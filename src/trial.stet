@@ -35,10 +35,36 @@ pub fn run(options: Options, attempts: [Trial], edit card: Card) {
     }
   }
 
+  claim if succeeds {
+    every watch_shutdown(_, _, _) returned shutdown {
+      card.hits.last() is some(hit)
+        and card.hits == old card.hits + [hit]
+        and hit.shutdown == shutdown
+    }
+  }
+
   claim before attempt(_, _) { not attempt returned :hit(_) }
+
+  // Just one failed attempt is listed if there were any, and it has its own delay.
+  claim if succeeds {
+    card.uncounted_failures.size
+      == (old card.uncounted_failures).size + if has_failed_a_dismissal() { 1 } else { 0 }
+  }
+
+  claim if succeeds {
+    adds_only_a_failed_attempt(old card.uncounted_failures, card.uncounted_failures)
+  }
+
+  claim if succeeds and Service.kill_main called { card.verdict() == :failed }
 
   var has_failed = false
   for index, trial in attempts {
+    invariant watch_shutdown never called
+    invariant has_failed == has_failed_a_dismissal()
+    invariant has_failed == (card.uncounted_failures != old card.uncounted_failures)
+    invariant adds_only_a_failed_attempt(old card.uncounted_failures, card.uncounted_failures)
+    invariant Service.kill_main never called or has_failed
+
     if trial.phase is :busy and options.work is none {
       return card.untested.push((attempts[0], Miss { reason: :no_work }))
     }
@@ -59,11 +85,30 @@ pub fn run(options: Options, attempts: [Trial], edit card: Card) {
   }
 }
 
+// Whether any uncounted run has failed so far.
+pub spec fn has_failed_a_dismissal() -> Bool {
+  any Service.dismiss(_) returned dismissal { dismissal.has_failed() }
+}
+
+spec fn adds_only_a_failed_attempt(was: [UncountedFailure], now: [UncountedFailure]) -> Bool {
+  now == was
+    or (now.last() is some(failed)
+      and now == was + [failed]
+      and failed.dismissal.has_failed()
+      and any attempt(_, made) returned :miss(_, dismissal) {
+        failed.trial == made and failed.dismissal == dismissal
+      })
+}
+
 fn attempt(edit service: Service, trial: Trial) -> Outcome {
   // Once the signal has landed the attempt is a hit, however the service then behaves.
   claim if succeeds { (result is :hit(_)) == signal_at_moment returned _ }
   claim if succeeds and result is :hit(hit) {
     hit.trial == trial and last watch_shutdown returned shutdown and hit.shutdown == shutdown
+  }
+
+  claim if succeeds and result is :miss(_, dismissal) {
+    last Service.dismiss returned ended and dismissal == ended
   }
 
   // Hit or missed, a run that goes as planned gives the service's children their time to exit.

@@ -10,13 +10,15 @@ expect_line out 'left 1 stray file: service.pid'
 expect_no_line out '^C: idle, 0s in$'
 
 # This leaves the first signal waiting for a while. Merged with it, the second would never come.
+# The first run is sent only one, so there it doesn't wait for another.
 card 0 --trial idle:0s:0s --grace 20s --ready output:ready -- python3 -uc '
-import signal, time
+import os, signal, sys, time
 signal.pthread_sigmask(signal.SIG_BLOCK, [signal.SIGTERM])
 print("ready")
 time.sleep(1)
 signal.sigwait([signal.SIGTERM])
-signal.sigwait([signal.SIGTERM])'
+if os.path.exists(sys.argv[1]): signal.sigwait([signal.SIGTERM])
+else: os.mkdir(sys.argv[1])' "$PWD/rehearsed"
 expect_line out '^idle +A +1 of 1 +1 '
 
 card 0 --trial idle:0s:3s --ready output:ready -- sh -c 'echo ready; exec sleep 600'

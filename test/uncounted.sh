@@ -51,6 +51,13 @@ F: uncounted, first run
   | ready
 END
 
+# Its command repeats it.
+eval "set -- $(sed -n 's/^  repeat: //p' out)"
+shift
+mv failures first-failures
+card 1 "$@"
+expect_failures < first-failures
+
 card 1 --trial busy:0s --ready output:ready --work 'touch "$SCRATCH/job"' -- \
   sh -c 'trap "[ -e job ] && kill -SEGV $$; exit 0" TERM; echo ready; while :; do sleep 0.05; done'
 expect_line out '^busy +untested +0 of 1 '
@@ -97,4 +104,9 @@ END
 # A service that crashes before it's ready in the first run can't be tested at all.
 card 2 --ready output:ready -- sh -c 'kill -SEGV $$'
 expect_line err 'exited by itself'
+expect_report < /dev/null
+
+# One that's never ready can't either, even if it then has to be killed.
+card 2 --ready output:never --patience 300ms --grace 300ms -- "$samples/deaf.sh"
+expect_line err "didn't show output:never"
 expect_report < /dev/null
