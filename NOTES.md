@@ -1,20 +1,15 @@
 # Notes
 
 ## Open questions
-- The spec doesn't say who gets the signal. It goes to the service's main process alone, as with
-  `docker stop`, so passing it on to children is the service's job.
-- The spec doesn't say what counts as a good exit status. Status 0, death by the signal that was
-  sent, and 128 plus that signal's number all pass. Dying of it under load with no handler doesn't.
-- Stray files are looked for only in the scratch folder, which is also the service's TMPDIR. Java
-  ignores that, so a Java service that leaves files in /tmp gets an A. Should /tmp be watched too?
-- Should dropped requests lower the grade? They aren't looked for, and any handler counts, even a
-  runtime's own, or one that lets a second signal kill it in mid-work. README.md gives that limit.
-- Is the pause worth its side effect? It makes `epoll_wait` and `sigwaitinfo` fail with EINTR, so a
-  service that takes that for an error gets a C, though a plain SIGTERM would have stopped it well.
-  Without the pause, a service could change phase between the evidence and the signal.
-- Should an open connection be enough to count as busy? An idle keep-alive one is. So is a Unix
-  connection from someone else, if the work command holds any Unix socket, as Python's asyncio does.
-  The alternative is to need a busy file or a load.
+None is open. Dropped requests aren't looked for, and will get a ticket of their own.
+
+The owner has settled these, and README.md gives their limits:
+- The pause stays. A service has to retry an interrupted call.
+- An open connection is enough to count as busy.
+- Only the scratch folder is searched for stray files.
+- The signal goes to the service's main process alone.
+- Status 0, death by the signal that was sent, and 128 plus that signal's number all pass. Dying of
+  it under load with no handler doesn't.
 
 ## Rules that must always hold
 1. The tester never signals a process that my service or my work command didn't start, even one
@@ -48,8 +43,6 @@
   left out of the report's "twice" column.
 - A phase is graded on the trials that hit it. Its missed ones are listed, and don't lower it.
 - Without `--work`, the busy phase is untested. The work command's own exit status isn't graded.
-- An open connection from the work command counts as busy, even between requests. For a Unix socket,
-  /proc doesn't name the peer, so a newly accepted one counts while the work command holds any.
 - A child that nobody waits for adds to the load only while it's seen, in steps of 10 ms. So a
   service that runs a stream of shorter ones can count as idle.
 - Only the main process is paused, so a child may finish its work in the instant between the

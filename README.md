@@ -37,6 +37,7 @@ every phase got an A, and 3 if one is untested. It's 2 if the test couldn't be r
 
 The service comes after `--`, and has to stay in the foreground. Each trial starts it in an empty
 folder, which is also its `$SCRATCH` and `$TMPDIR`, so give it absolute paths as arguments.
+The signal goes to its main process alone, as with `docker stop`, so it has to tell its own children.
 
 | Option | Meaning |
 |-|-|
@@ -54,12 +55,17 @@ folder, which is also its `$SCRATCH` and `$TMPDIR`, so give it absolute paths as
 
 The tester pauses the service's main process with SIGSTOP, reads the evidence, sends the signal and
 lets it go on, so it can't slip into another phase in between. As after Ctrl-Z, calls such as
-`epoll_wait` then fail with EINTR, and the service has to try them again.
+`epoll_wait` then fail with EINTR, and the service has to try them again. One that takes that for
+an error can get a C, or an F if it ends before it's signaled.
 
 - **Startup:** it hasn't shown its sign of being ready.
 - **Idle:** it's ready, has been given no work, and has used at most 10% of a core over 200 ms.
 - **Busy:** its busy file has appeared. If it has none, the work command is still running, and the
   service either holds a connection from it, or was quiet and is now using at least 25% of a core.
+
+An open connection counts as busy even between requests, as an idle keep-alive one does. For a Unix
+socket, /proc doesn't name the peer, so anyone's newly accepted connection counts while the work
+command holds any Unix socket, as Python's asyncio does. Name a busy file if that matters.
 
 A missed moment is tried up to three more times, earlier each time, and is then marked untested.
 
@@ -95,8 +101,10 @@ A service that exits or doesn't get ready in the first run can't be tested, so t
 the requests, and it can't tell your handler from a runtime's own. Node, Go and Java each install one
 that just ends the process. So an HTTP server in one of those whose author wrote no handler gets an
 A here, and not a C, though it drops every request in hand. Check that from a client yourself.
+Any handler counts, even one that lets a second signal kill the service in the middle of its work.
 
 Stray files are looked for only in the service's folder, so one that it leaves in /tmp isn't found.
+Java ignores `$TMPDIR`, and puts its temporary files there.
 
 ## What's proved, and what's only tested
 
