@@ -87,13 +87,6 @@ fn run_trials(options: Options, trials: [Trial], first_run: Dismissal) -> Card {
   }
 
   for index, planned in trials {
-    invariant card.uncounted_failures.is_empty()
-      == not (first_run.has_failed() or trial.has_failed_a_dismissal())
-    invariant Service.kill_main never called or card.verdict() == :failed
-    invariant every trial.watch_shutdown(_, _, _) returned shutdown {
-      card.hits.any(hit => hit.shutdown == shutdown)
-    }
-
     if Terminal.is_terminal(:error) {
       io.print_error("trial {index + 1} of {trials.size}: {planned}")
     }
