@@ -90,12 +90,14 @@ But one fails if the service's main process:
 
 Nothing else fails it. Such a failure makes the overall grade an F and the exit code 1. A trial lists
 only the first of its attempts that failed so, and the first run has the first trial's command.
-A service that exits or doesn't get ready in the first run can't be tested, so that gives code 2.
 
     F: uncounted, aiming for busy, 0s in
       died of SIGSEGV before it was signaled
       | ready
       repeat: ...
+
+If the service exits by itself in the first run, or never gets ready there, it can't be tested at
+all, and the exit code is 2.
 
 **An A under load doesn't show that the work was finished.** The tester doesn't check what became of
 the requests, and it can't tell your handler from a runtime's own. Node, Go and Java each install one
