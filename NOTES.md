@@ -1,7 +1,7 @@
 # Notes
 
 ## Open questions
-None is open. Dropped requests aren't looked for, and will get a ticket of their own.
+None is open.
 
 The owner has settled these, and README.md gives their limits:
 - The pause stays. A service has to retry an interrupted call.
@@ -12,8 +12,8 @@ The owner has settled these, and README.md gives their limits:
   it under load with no handler doesn't.
 
 ## Rules that must always hold
-1. The tester never signals a process that my service or my work command didn't start, even one
-   that has inherited the number of one that they did.
+1. The tester never signals a process that my service, my work command or my check didn't start,
+   even one that has inherited the number of one that they did.
 2. A trial counts toward a phase only when the evidence shows that my service was in it. A phase
    with no such trial is untested, and never passed.
 3. Files that I declared as lasting data are never called litter.
@@ -23,6 +23,10 @@ The owner has settled these, and README.md gives their limits:
 5. Nothing that a trial started is still running when the tester ends, even if it started a session
    of its own.
 6. Every failure comes with a command that repeats it.
+7. A trial whose work was dropped, or whose check didn't pass, never gets an A, and I never get exit
+   code 0.
+8. Work is called finished or dropped only if its command ended by itself after the signal.
+9. With `--check`, no counted trial goes unchecked.
 
 ## Other rules
 - The first run times the startup, and the startup trials are spread over that time. If the service
@@ -42,15 +46,21 @@ The owner has settled these, and README.md gives their limits:
 - If the service exits before its second signal is due, the trial still counts for its phase, and is
   left out of the report's "twice" column.
 - A phase is graded on the trials that hit it. Its missed ones are listed, and don't lower it.
-- Without `--work`, the busy phase is untested. The work command's own exit status isn't graded.
+- Without `--work`, the busy phase is untested.
 - A child that nobody waits for adds to the load only while it's seen, in steps of 10 ms. So a
   service that runs a stream of shorter ones can count as idle.
 - Only the main process is paused, so a child may finish its work in the instant between the
   evidence and the signal, and a child's very short requests may never be caught at all.
 - Without a busy file, the service is paused briefly many times until it's caught at work.
 - Children get `--linger` (500ms) to exit after the main process, and then count as survivors.
-- The work command is killed when the service's main process exits. A file that it put in the
-  scratch folder is litter like any other.
+- In an uncounted run, the work command is killed when the service's main process exits.
+- The waits for the work and the check each end with that command's own process. What it left in the
+  background is killed then, and doesn't get the rest of the time.
+- The work command has outlasted the signal if its own process is there just after that's sent, while
+  the service is still paused. One that's on its way out at that instant has outlasted it.
+- Stray files are listed once the service and its survivors are gone. A file that the work command
+  has put in the scratch folder by then is litter like any other.
+- The check finds each folder with the permissions that the service left on it.
 - A lock is an flock or fcntl lock that a survivor holds, on any file. A lock file that's merely
   left on disk is litter. The descriptors of a process that hides them from this user aren't seen,
   nor is a lock that's held only through a memory mapping, or on a path of over 4,095 bytes.
