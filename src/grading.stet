@@ -25,12 +25,31 @@ pub table Fault | grade: Grade {
   locks         | :d
   bad_status    | :c
   cut_off       | :c
+  dropped_work  | :c
   litter        | :c
   slow          | :b
 }
 
-// `hung` means that the grace period ran out, and the tester had to kill the service.
+// `hung` means that a command's time ran out, and the tester had to kill it.
 pub type Exit = status(Int) | signal(Int) | hung
+
+pub table WorkOutcome {
+  finished
+  dropped
+  unknown
+}
+
+// How the work command's own process ended.
+pub data WorkEnding {
+  outlasted_signal: Bool,  // false if it had ended before the service's first signal
+  exit: Exit,
+  last_output: List<Text> = [],
+}
+
+pub fn WorkEnding.outcome(self) -> WorkOutcome {
+  if not @outlasted_signal or @exit is :hung { return :unknown }
+  if @exit == :status(0) { :finished } else { :dropped }
+}
 
 // What the tester asked of a service, how the service exited, and what it left behind.
 pub data Shutdown {
@@ -44,7 +63,10 @@ pub data Shutdown {
   litter: List<Text> = [],
   locks: List<Text> = [],
   survivors: List<Text> = [],
+  work: WorkEnding? = none,  // none outside the busy phase
 }
+
+pub fn Shutdown.work_outcome(self) -> WorkOutcome? { @work.map(work => work.outcome()) }
 
 // A service may clean up and then raise the signal again, or report it as a shell does, by adding
 // 128. Neither is a fault.
@@ -57,6 +79,7 @@ pub fn Shutdown.has(self, fault: Fault) -> Bool {
     :locks => not @locks.is_empty()
     :bad_status => @exit is :status(code) and code != 0 and code != 128 + signal
     :cut_off => @phase is :busy and not @had_handler and @exit == :signal(signal)
+    :dropped_work => @work_outcome() == :dropped
     :litter => not @litter.is_empty()
     :slow => @exit is not :hung and @took > @grace / 2
   }
@@ -99,8 +122,9 @@ pub fn Shutdown.grade(self) -> Grade {
 
   claim if not @litter.is_empty() { result.is_worse_than(:b) }
   claim if @phase is :busy and not @had_handler and @exit is :signal(_) { result.is_worse_than(:b) }
+  claim if @work_outcome() == :dropped { result.is_worse_than(:b) }
 
-  claim if @exit == :status(0) and @took <= @grace / 2 {
+  claim if @exit == :status(0) and @took <= @grace / 2 and @work_outcome() != :dropped {
     if @litter.is_empty() and @locks.is_empty() and @survivors.is_empty() { result == :a }
   }
 

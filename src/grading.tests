@@ -33,3 +33,19 @@ test "the worst fault sets the grade, and all of them are listed" {
   expect Shutdown { ..messy, survivors: ["sleep"] }.grade() == :d
   expect Shutdown { ..messy, survivors: ["sleep"] }.faults() == [:survivors, :litter, :slow]
 }
+
+fn outcome_of(outlasted_signal: Bool, exit: Exit) -> WorkOutcome {
+  WorkEnding { outlasted_signal, exit }.outcome()
+}
+
+test outcome_of {
+  true, :status(0)   => :finished
+  true, :status(52)  => :dropped
+  true, :status(143) => :dropped
+  true, :signal(15)  => :dropped
+  true, :signal(9)   => :dropped
+  true, :hung        => :unknown
+  false, :status(0)  => :unknown
+  false, :status(52) => :unknown
+  false, :signal(13) => :unknown
+}

@@ -98,6 +98,28 @@ pub fn Job.read_output(edit self) -> Bool {
 // Whether the command and everything that it started have exited.
 pub fn Job.has_ended(self) -> Bool { Exec.has_ended(@child) }
 
+// Whether the command's own process is still running.
+pub fn Job.is_running(self) -> Bool { @family.living_founder() is not none }
+
+// Gives the command's own process up to `limit` to end, and then kills whatever is left.
+pub fn Job.finish(edit self, limit: Duration) -> Exit {
+  has_exited = @wait_for_exit(limit)
+  exit = @sweep() else panic("nothing has swept the command yet")
+  kill_strays()
+  if has_exited { exit } else { :hung }
+}
+
+fn Job.wait_for_exit(edit self, limit: Duration) -> Bool {
+  deadline = Clock.monotonic() + limit
+  while @is_running() {
+    if Clock.monotonic() >= deadline { return false }
+    nap = if @read_output() { 0s } else { 1ms }
+    if tasks.sleep(nap) is not :woke { fail error.other("interrupted") }
+  }
+
+  true
+}
+
 // Kills whatever is left, and returns how the command's own process ended. Returns none if the job
 // had been swept already.
 pub fn Job.sweep(edit self) -> Exit? {

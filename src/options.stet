@@ -9,6 +9,7 @@ import ./plan { Trial }
 pub data Options {
   ready: Sign,  // how to tell that the service is ready: output:TEXT, file:PATH or port:NUMBER
   work: Text?,  // a shell command that makes work. $SCRATCH is the service's folder
+  work_wait: WaitOrZero = 2s,  // how long the work command has to end once the service is gone
   busy_file: ScratchPath?,  // a file that the service has only while it's busy
   keep: List<Lasting>,  // a file, folder or pattern that's lasting data and not litter
   signal: StopSignal = :term,  // the signal that tells it to stop
@@ -23,6 +24,7 @@ pub data Options {
 pub Options is cli.Cli {
   ready as "--ready SIGN",
   work as "--work COMMAND",
+  work_wait as "--work-wait TIME",
   busy_file as "--busy-file PATH",
   keep as "--keep PATH",
   signal as "--signal",
@@ -31,6 +33,7 @@ pub Options is cli.Cli {
 }
 
 type Wait = Duration where it > 0s, "must be longer than 0s"
+type WaitOrZero = Duration where it >= 0s, "can't be negative"
 type Rounds = u16 where it > 0, "must be at least 1"
 type Words = List<Text> where it.size > 0
 
@@ -52,6 +55,7 @@ pub fn Options.command_to_repeat(self, tester: Str, trial: Trial) -> Text {
     option("ready", "{@ready}"),
   ]
   if @work is some(work) { words.push(option("work", work)) }
+  if @work_wait != defaults.work_wait { words.push(option("work-wait", "{@work_wait}")) }
   if @busy_file is some(path) { words.push(option("busy-file", path.name)) }
   for lasting in @keep { words.push(option("keep", lasting.path)) }
   if @signal != defaults.signal { words.push(option("signal", @signal.name)) }

@@ -7,7 +7,7 @@ fn parsed(line: Str) -> Options {
 
 test "the command to repeat a trial keeps every setting, and quotes it for a shell" {
   trial = Trial { phase: :busy, delay: 25ms, gap: 1ms }
-  settings = `--ready='output:is up' --work='a | b' --busy-file=run/busy --keep='*.db' --keep=data --signal=int --grace=1.5s --linger=1s --patience=60s`
+  settings = `--ready='output:is up' --work='a | b' --work-wait=0s --busy-file=run/busy --keep='*.db' --keep=data --signal=int --grace=1.5s --linger=1s --patience=60s`
   given = parsed("card --trial idle:0s --rounds 9 {settings} -- sh -c 'echo \"$A\"' --help")
   command = given.command_to_repeat("./my card", trial)
   expect command == "'./my card' --trial=busy:25ms:1ms {settings} -- sh -c 'echo \"$A\"' --help"
@@ -24,7 +24,7 @@ data Settings {
   busy_file: Argument?,
   keep: List<Argument>,
   signal: StopSignal,
-  waits: (Wait, Wait, Wait),
+  waits: (Wait, Wait, Wait, WaitOrZero),
   command: List<Argument>,
 }
 
@@ -35,7 +35,7 @@ fn Settings.of(options: Options) -> Settings {
     busy_file: options.busy_file.map(path => copy path.name),
     keep: options.keep.map(lasting => copy lasting.path),
     signal: options.signal,
-    waits: (options.grace, options.linger, options.patience),
+    waits: (options.grace, options.linger, options.patience, options.work_wait),
     command: options.command.map(word => copy word),
   }
 }
@@ -51,6 +51,7 @@ fn Settings.options(self, kind_of_sign: Str) -> Options {
     grace: @waits.0,
     linger: @waits.1,
     patience: @waits.2,
+    work_wait: @waits.3,
     trials: [],
     command: if @command.is_empty() { ["service"] } else { @command.map(word => copy word) },
   }

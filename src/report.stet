@@ -3,7 +3,7 @@ import printf
 import unicode
 import unix
 import ./card { Card, Hit, Miss, UncountedFailure }
-import ./grading { Exit, Fault, Phase, Shutdown }
+import ./grading { Exit, Fault, Phase, Shutdown, WorkOutcome }
 import ./plan { Trial }
 
 // `repeat` returns the command that runs one trial again, from the folder `run_from`.
@@ -14,7 +14,8 @@ pub fn text(card: Card, run_from: Str, repeat: fn(Trial) -> Text) -> Text {
 
   claim every failed in card.uncounted_failures { result.contains(repeat(failed.trial)) }
 
-  grades(card) + "\n{overall(card)}\n" + failures(card, run_from, repeat) + misses(card)
+  summary = grades(card) + "\n{overall(card)}\n{work_totals(card)}"
+  summary + failures(card, run_from, repeat) + misses(card)
 }
 
 fn failures(card: Card, run_from: Str, repeat: fn(Trial) -> Text) -> Text {
@@ -100,10 +101,22 @@ fn overall(card: Card) -> Text {
   line
 }
 
+fn work_totals(card: Card) -> Text {
+  outcomes = card.hits.filter_map(hit => hit.shutdown.work_outcome())
+  if outcomes.is_empty() { return "" }
+  totals = WorkOutcome.all.map(kind => "{outcomes.count(outcome => outcome == kind)} {kind.name}")
+  "Work: {totals.join(", ")}\n"
+}
+
 fn failure(hit: Hit) -> Text {
   var lines = "{hit.shutdown.grade().letter}: {moment(hit.trial)}{second_signal(hit)}\n"
   for fault in hit.shutdown.faults() { lines.add("  {explain(fault, hit.shutdown)}\n") }
-  lines + quoted(hit.last_output)
+  lines.add(quoted(hit.last_output))
+  if hit.shutdown.has(:dropped_work) and hit.shutdown.work is some(work) {
+    lines.add(quoted(work.last_output, "work: "))
+  }
+
+  lines
 }
 
 fn uncounted_failure(failed: UncountedFailure) -> Text {
@@ -136,6 +149,10 @@ fn explain(fault: Fault, shutdown: Shutdown) -> Text {
     :survivors => "left {listing(shutdown.survivors, "process running", "processes running")}"
     :locks => "left {listing(shutdown.locks, "lock held", "locks held")}"
     :cut_off => "{ending(shutdown.exit)} in the middle of its work, with no handler"
+    :dropped_work => {
+      work = shutdown.work else panic("only work that was given can be dropped")
+      "dropped its work: the work command {ending(work.exit)}"
+    }
     :litter => "left {listing(shutdown.litter, "stray file", "stray files")}"
     :slow => "took {in_ms(shutdown.took)}, which is over half of its {shutdown.grace}"
   }
@@ -165,6 +182,8 @@ fn listing(names: [Text], singular: Str, plural: Str) -> Text {
   "{names.size.with_noun(singular, plural)}: {shown.join(", ")}{rest}"
 }
 
-fn quoted(lines: [Text]) -> Text { lines.map(line => "  | {line}\n").join("") }
+fn quoted(lines: [Text], label: Str = "") -> Text {
+  lines.map(line => "  | {label}{line}\n").join("")
+}
 
 fn in_ms(time: Duration) -> Text { "{time.ms()}ms" }

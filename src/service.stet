@@ -10,7 +10,7 @@ import unix
 import ./connections { Sockets }
 import ./evidence { BusyFile, Load, Look, Meter, Work }
 import ./family { Family }
-import ./grading { Dismissal }
+import ./grading { Dismissal, WorkEnding }
 import ./job { Job }
 import ./litter { Link, ScratchPath }
 import ./options { Options }
@@ -161,6 +161,16 @@ pub fn Service.stop_work(edit self) {
   if edit @worker is some(worker) { _ = worker.job.sweep() }
 }
 
+// Whether the work command's own process is still running.
+pub fn Service.is_work_running(self) -> Bool { @worker is some(worker) and worker.job.is_running() }
+
+// Gives the work command its time to end. Returns none if the service was given no work.
+pub fn Service.finish_work(edit self, outlasted_signal: Bool) -> WorkEnding? {
+  edit worker = @worker else return none
+  exit = worker.job.finish(@options.work_wait)
+  WorkEnding { outlasted_signal, exit, last_output: worker.job.output.last_lines() }
+}
+
 pub fn Service.last_work_output(self) -> List<Text> {
   if @worker is some(worker) { worker.job.output.last_lines() } else { [] }
 }
@@ -168,7 +178,7 @@ pub fn Service.last_work_output(self) -> List<Text> {
 pub fn Service.age(self) -> Duration { Clock.monotonic() - @launched }
 
 // Whether its main process is still running.
-pub fn Service.is_running(self) -> Bool { @job.family.living_founder() is not none }
+pub fn Service.is_running(self) -> Bool { @job.is_running() }
 
 // Lets time pass, and keeps reading the output, so that a full pipe doesn't hold the service up.
 pub fn Service.wait(edit self, time: Duration) {

@@ -125,7 +125,7 @@ fn attempt(edit service: Service, trial: Trial) -> Outcome {
 }
 
 // A signal that was sent in the right phase, and the service's state and age at the time.
-data Landing { evidence: Evidence, paused: Paused, age: Duration }
+data Landing { evidence: Evidence, paused: Paused, age: Duration, is_work_running: Bool }
 
 fn signal_at_moment(edit service: Service, trial: Trial) -> Landing {
   claim if succeeds { result.evidence.phase == trial.phase }
@@ -248,7 +248,9 @@ fn signal_if_in(edit service: Service, phase: Phase) -> Landing? {
   if service.pause() is some(paused)
       and service.look(load).evidence_for(phase) is some(evidence)
       and service.tell_to_stop() {
-    landing = Landing { evidence, paused, age: service.age() }
+    // This is read after the signal, and before the service can act on it.
+    is_work_running = service.is_work_running()
+    landing = Landing { evidence, paused, age: service.age(), is_work_running }
   }
 
   service.resume()
@@ -327,12 +329,14 @@ fn watch_shutdown(edit service: Service, trial: Trial, landing: Landing) -> Shut
   took = service.age() - landing.age
   if not has_exited { service.kill_main() }
 
-  service.stop_work()
-
   survivors = leftovers.survivors(edit service)
   locks = leftovers.locks(service)
   exit = service.job.sweep() else panic("nothing has swept the service yet")
+  job.kill_strays()
+
+  // The files are listed first, so that what happens during the wait can't add litter or hide it.
   files = service.files()
+  work = service.finish_work(outlasted_signal: landing.is_work_running)
   Shutdown {
     phase: trial.phase,
     signal: u8(service.options.signal.kind.number),
@@ -344,5 +348,6 @@ fn watch_shutdown(edit service: Service, trial: Trial, landing: Landing) -> Shut
     litter: litter.find(files.paths, litter.through_links(service.options.keep, files.links)),
     locks,
     survivors,
+    work,
   }
 }

@@ -35,6 +35,12 @@ card() {
 expect_line() { grep -qE -- "$2" "$1" || fail "expected a line like '$2' in $1"; }
 expect_no_line() { ! grep -qE -- "$2" "$1" || fail "expected no line like '$2' in $1"; }
 
+# expect_work FINISHED DROPPED UNKNOWN checks the line directly under the overall grade.
+expect_work() {
+  line="Work: $1 finished, $2 dropped, $3 unknown"
+  [ "$(sed -n '/^Overall: /{n;p;}' out)" = "$line" ] || fail "expected '$line'"
+}
+
 # Checks that the report's failures, less their commands, are just what's on standard input.
 expect_failures() {
   sed '/^Untested$/,$d' out | sed -n '/^[A-F]: /,$p' | sed '/^  repeat: /,/^$/d' > failures
