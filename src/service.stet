@@ -94,47 +94,103 @@ fn Service.sweep(edit self) {
   _ = @job.sweep()
   @stop_work()
   job.kill_strays()
-  _ = tasks.uncanceled(forever, () => @files())  // This makes the folder removable.
+  _ = tasks.uncanceled(forever, () => @open_up())  // This makes the folder removable.
 }
 
 // Everything in the scratch folder, and the links among that which lead to something in it.
 pub data Files { paths: List<Text> = [], links: List<Link> = [] }
 
-// Each folder is opened up first, since one that the service made private or read-only could
-// otherwise be neither searched nor removed.
+// The folders keep their permissions, so that the author's commands see what the service left.
 pub fn Service.files(self) -> Files {
-  if not io.exists(@scratch) { return Files {} }
-  file_details.chmod(@scratch, 0o700)
-  var files = Files {}, link_paths = List<Text>()
+  opened = @open_up()
+  links = opened.link_paths.filter_map(path => @link_at(path))
+  @restore(opened.old_modes)
+  Files { paths: opened.paths, links }
+}
+
+// What's in the scratch folder, and the modes of the folders that had to be opened up.
+data Opened {
+  paths: List<Text> = [],
+  link_paths: List<Text> = [],
+  old_modes: Map<Text, Int> = Map(),
+}
+
+const owner_rights = 0o700
+
+// A folder that the service made private or read-only could otherwise be neither searched nor
+// removed.
+fn Service.open_up(self) -> Opened {
+  var opened = Opened {}
+  top = file_details.metadata(@scratch, follow: true) else return opened
+  if (top.mode & owner_rights) != owner_rights {
+    file_details.chmod(@scratch, top.mode | owner_rights)
+    opened.old_modes[""] = top.mode
+  }
 
   // Unlike io.walk, this keeps the folders above open, which is much quicker in a deep tree.
+  var latest_folder = top
   file_trees.walk_to_edit(@scratch, entry => {
-    if entry.event is :failed(reason) { fail file_trees.error_at(entry, reason) }
-    :found(kind) = entry.event else return :enter
-    if entry.name.is_empty() { return :enter }
     path = system.decode_file_name(entry.relative_path)
-    if kind is :folder
-        and FileControl.chmod_in(entry.folder, entry.name, 0o700) is :failed(reason) {
-      fail file_trees.error_at(entry, reason)
+    if entry.event is :failed(reason) {
+      // A work command that's still running may remove or replace a folder as it's being entered.
+      is_gone = reason is :missing | :not_folder
+        or (opened.paths.last() == path and is_no_longer(entry, latest_folder))
+      if not is_gone { fail file_trees.error_at(entry, reason) }
     }
 
-    if kind is :link { link_paths.push(path) }
-    files.paths.push(path)
+    :found(kind) = entry.event else return :enter
+    if entry.name.is_empty() { return :enter }
+    if kind is :folder and file_trees.metadata_of(entry) is some(folder) {
+      latest_folder = folder
+      if (folder.mode & owner_rights) != owner_rights {
+        set_mode(entry, folder.mode | owner_rights)
+        opened.old_modes[path] = folder.mode
+      }
+    }
+
+    if kind is :link { opened.link_paths.push(path) }
+    opened.paths.push(path)
     :enter
   })
 
-  files.links = link_paths.filter_map(path => @link_at(path))
-  files
+  opened
+}
+
+fn Service.restore(self, modes: Map<Text, Int>) {
+  if modes.is_empty() { return }
+  file_trees.walk_to_edit(@scratch, entry => {
+    if entry.event is :leaving(..)
+        and modes.get(system.decode_file_name(entry.relative_path)) is some(mode) {
+      set_mode(entry, mode)
+    }
+
+    :enter
+  })
+}
+
+fn set_mode(entry: file_trees.WalkEntry, mode: Int) {
+  if FileControl.chmod_in(entry.folder, entry.name, mode) is :failed(reason)
+      and reason is not :missing {
+    fail file_trees.error_at(entry, reason)
+  }
+}
+
+fn is_no_longer(entry: file_trees.WalkEntry, folder: unix.Metadata) -> Bool {
+  match FileInfo.stat(:below(entry.folder, entry.name), false) {
+    :ok(now) => not now.is_same_file(folder) or now.kind is not :folder
+    :failed(reason) => reason is :missing
+  }
 }
 
 // Returns none if the link leads outside the scratch folder, to nothing, or round in a loop.
 fn Service.link_at(self, path: Str) -> Link? {
-  end = io.real_path(@path_through_links(path)) catch e {
+  {
+    end = io.real_path(@path_through_links(path))
+    target = (try "{end}/".strip_prefix("{@scratch_name}/")).trim_suffix("/")
+    Link { path, target, is_to_folder: (try io.stat(@path_through_links(path))).kind is :folder }
+  } catch e {
     if e.reason is :denied | :missing | :not_folder | :invalid { return none } else { fail e }
   }
-
-  target = (try "{end}/".strip_prefix("{@scratch_name}/")).trim_suffix("/")
-  Link { path, target, is_to_folder: (try io.stat(@path_through_links(path))).kind is :folder }
 }
 
 // This is only for looking, since it follows the service's links wherever they lead.

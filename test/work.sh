@@ -78,6 +78,12 @@ outlasting 1 "(sleep 2; touch '$PWD/late') & exit 0" 'sleep 2.5; [ ! -e late ]' 
 expect_line out '^busy +D '
 expect_work 1 0 0
 
+# Listing the files leaves the folders' permissions as they were.
+outlasting 0 'mkdir -p a/b/c; chmod 0 a/b/c; chmod 755 a/b; chmod 1511 a; chmod 550 .; exit 0' \
+  'sleep 1; cd "$SCRATCH"; [ "$(stat --printf "%a " . a a/b a/b/c)" = "550 1511 755 0 " ]' \
+  --keep a --work-wait 60s
+expect_work 1 0 0
+
 # An uncounted run doesn't wait, and has no outcome.
 card 3 --trial busy:0s --patience 1s --ready output:ready --work 'sleep 600' --work-wait 10m -- \
   sh -c 'echo ready; exec sleep 600'
