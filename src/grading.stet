@@ -21,6 +21,7 @@ pub fn Grade.is_worse_than(self, other: Grade) -> Bool { Int(self) > Int(other) 
 pub table Fault | grade: Grade {
   hung          | :f
   crashed       | :f
+  failed_check  | :f
   survivors     | :d
   locks         | :d
   bad_status    | :c
@@ -51,6 +52,9 @@ pub fn WorkEnding.outcome(self) -> WorkOutcome {
   if @exit == :status(0) { :finished } else { :dropped }
 }
 
+// How the check's own process ended.
+pub data CheckEnding { patience: Duration, exit: Exit, last_output: List<Text> = [] }
+
 // What the tester asked of a service, how the service exited, and what it left behind.
 pub data Shutdown {
   phase: Phase,
@@ -63,7 +67,8 @@ pub data Shutdown {
   litter: List<Text> = [],
   locks: List<Text> = [],
   survivors: List<Text> = [],
-  work: WorkEnding? = none,  // none outside the busy phase
+  work: WorkEnding? = none,    // none outside the busy phase
+  check: CheckEnding? = none,  // none without --check
 }
 
 pub fn Shutdown.work_outcome(self) -> WorkOutcome? { @work.map(work => work.outcome()) }
@@ -75,6 +80,7 @@ pub fn Shutdown.has(self, fault: Fault) -> Bool {
   match fault {
     :hung => @exit is :hung
     :crashed => @exit is :signal(number) and number != signal
+    :failed_check => @check is some(check) and check.exit != :status(0)
     :survivors => not @survivors.is_empty()
     :locks => not @locks.is_empty()
     :bad_status => @exit is :status(code) and code != 0 and code != 128 + signal
@@ -115,7 +121,10 @@ pub fn Shutdown.grade(self) -> Grade {
   }
 
   // The scale, as README.md gives it.
-  claim (result == :f) == (@exit is :hung or (@exit is :signal(number) and number != Int(@signal)))
+  claim (result == :f)
+    == (@exit is :hung
+      or (@exit is :signal(number) and number != Int(@signal))
+      or @has(:failed_check))
   claim if result != :f {
     (result == :d) == not (@survivors.is_empty() and @locks.is_empty())
   }
@@ -124,7 +133,10 @@ pub fn Shutdown.grade(self) -> Grade {
   claim if @phase is :busy and not @had_handler and @exit is :signal(_) { result.is_worse_than(:b) }
   claim if @work_outcome() == :dropped { result.is_worse_than(:b) }
 
-  claim if @exit == :status(0) and @took <= @grace / 2 and @work_outcome() != :dropped {
+  claim if @exit == :status(0)
+      and @took <= @grace / 2
+      and not @has(:dropped_work)
+      and not @has(:failed_check) {
     if @litter.is_empty() and @locks.is_empty() and @survivors.is_empty() { result == :a }
   }
 
@@ -143,9 +155,12 @@ pub data Dismissal {
 pub fn Dismissal.has_failed(self) -> Bool {
   claim if not @was_signaled { result == (@exit != :status(0)) }
 
-  // After the signal, it fails for just what would have got an F in a counted run.
+  // After the signal, it fails for just what would have got an F in a counted run with no check.
   claim every counted: Shutdown {
-    if @was_signaled and counted.exit == @exit and counted.signal == @signal {
+    if @was_signaled
+        and counted.exit == @exit
+        and counted.signal == @signal
+        and counted.check is none {
       result == (counted.grade() == :f)
     }
   }

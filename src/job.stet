@@ -103,7 +103,11 @@ pub fn Job.is_running(self) -> Bool { @family.living_founder() is not none }
 
 // Gives the command's own process up to `limit` to end, and then kills whatever is left.
 pub fn Job.finish(edit self, limit: Duration) -> Exit {
-  has_exited = @wait_for_exit(limit)
+  has_exited = @wait_for_exit(limit) catch e {
+    _ = @sweep()
+    fail e
+  }
+
   exit = @sweep() else panic("nothing has swept the command yet")
   kill_strays()
   if has_exited { exit } else { :hung }

@@ -25,8 +25,8 @@ claim never uses ProcessControl.signal except [Family.signal_founder, Family.kil
 claim never uses Exec.signal except [job.Job.sweep, job.kill_strays]
 claim never uses Exec.adopt_orphans except [job.adopt_strays]
 
-// Every command is started for a service, and is swept away with it.
-claim never uses job.Job.start except [service.launch, Service.start_work]
+// Every command is started for a service, and is swept away with it or before it.
+claim never uses job.Job.start except [service.launch, Service.start_work, Service.check]
 claim never uses service.launch except [service.with_service]
 
 // Every run is the first run or an attempt at a trial.

@@ -10,12 +10,14 @@ pub data Options {
   ready: Sign,  // how to tell that the service is ready: output:TEXT, file:PATH or port:NUMBER
   work: Text?,  // a shell command that makes work. $SCRATCH is the service's folder
   work_wait: WaitOrZero = 2s,  // how long the work command has to end once the service is gone
+  // a shell command that succeeds if the data is sound. It gets $SCRATCH, $PHASE and $WORK
+  check: Text?,
   busy_file: ScratchPath?,  // a file that the service has only while it's busy
   keep: List<Lasting>,  // a file, folder or pattern that's lasting data and not litter
   signal: StopSignal = :term,  // the signal that tells it to stop
   grace: Wait = 5s,  // how long it has to exit before it's killed
   linger: Wait = 500ms,  // how long its children have to exit after it does
-  patience: Wait = 10s,  // how long to wait for it to be ready, quiet or busy
+  patience: Wait = 10s,  // how long to wait for it to be ready, quiet or busy, and for the check
   rounds: Rounds = 3,  // how many moments to try in each phase
   trials: List<Trial>,  // run just this trial, as named in a report
   command: Words,  // the service and its arguments, after --. It starts in an empty folder
@@ -25,6 +27,7 @@ pub Options is cli.Cli {
   ready as "--ready SIGN",
   work as "--work COMMAND",
   work_wait as "--work-wait TIME",
+  check as "--check COMMAND",
   busy_file as "--busy-file PATH",
   keep as "--keep PATH",
   signal as "--signal",
@@ -43,6 +46,7 @@ pub fn Options.command_to_repeat(self, tester: Str, trial: Trial) -> Text {
   defaults = Options {
     ready: @ready,
     work: none,
+    check: none,
     busy_file: none,
     keep: [],
     trials: [],
@@ -56,6 +60,7 @@ pub fn Options.command_to_repeat(self, tester: Str, trial: Trial) -> Text {
   ]
   if @work is some(work) { words.push(option("work", work)) }
   if @work_wait != defaults.work_wait { words.push(option("work-wait", "{@work_wait}")) }
+  if @check is some(check) { words.push(option("check", check)) }
   if @busy_file is some(path) { words.push(option("busy-file", path.name)) }
   for lasting in @keep { words.push(option("keep", lasting.path)) }
   if @signal != defaults.signal { words.push(option("signal", @signal.name)) }

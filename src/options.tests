@@ -7,7 +7,7 @@ fn parsed(line: Str) -> Options {
 
 test "the command to repeat a trial keeps every setting, and quotes it for a shell" {
   trial = Trial { phase: :busy, delay: 25ms, gap: 1ms }
-  settings = `--ready='output:is up' --work='a | b' --work-wait=0s --busy-file=run/busy --keep='*.db' --keep=data --signal=int --grace=1.5s --linger=1s --patience=60s`
+  settings = `--ready='output:is up' --work='a | b' --work-wait=0s --check='[ -s "$SCRATCH/a.db" ]' --busy-file=run/busy --keep='*.db' --keep=data --signal=int --grace=1.5s --linger=1s --patience=60s`
   given = parsed("card --trial idle:0s --rounds 9 {settings} -- sh -c 'echo \"$A\"' --help")
   command = given.command_to_repeat("./my card", trial)
   expect command == "'./my card' --trial=busy:25ms:1ms {settings} -- sh -c 'echo \"$A\"' --help"
@@ -21,6 +21,7 @@ type Argument = Text where not it.has(0)
 data Settings {
   ready: Argument,
   work: Argument?,
+  check: Argument?,
   busy_file: Argument?,
   keep: List<Argument>,
   signal: StopSignal,
@@ -32,6 +33,7 @@ fn Settings.of(options: Options) -> Settings {
   Settings {
     ready: "{options.ready}",
     work: options.work.map(work => copy work),
+    check: options.check.map(check => copy check),
     busy_file: options.busy_file.map(path => copy path.name),
     keep: options.keep.map(lasting => copy lasting.path),
     signal: options.signal,
@@ -45,6 +47,7 @@ fn Settings.options(self, kind_of_sign: Str) -> Options {
   Options {
     ready: Sign.read("{kind_of_sign}:{@ready}") else :tcp_port(80),
     work: @work.map(work => copy work),
+    check: @check.map(check => copy check),
     busy_file: ScratchPath.parse(@busy_file else ""),
     keep: @keep.filter_map(path => Lasting.parse(path)),
     signal: @signal,

@@ -116,6 +116,10 @@ fn failure(hit: Hit) -> Text {
     lines.add(quoted(work.last_output, "work: "))
   }
 
+  if hit.shutdown.has(:failed_check) and hit.shutdown.check is some(check) {
+    lines.add(quoted(check.last_output, "check: "))
+  }
+
   lines
 }
 
@@ -146,6 +150,16 @@ fn explain(fault: Fault, shutdown: Shutdown) -> Text {
   match fault {
     :hung => hang(shutdown.grace)
     :crashed | :bad_status => ending(shutdown.exit)
+    :failed_check => {
+      check = shutdown.check else panic("only a check that was run can fail")
+      how = if check.exit is :hung {
+        "was still running after {check.patience}"
+      } else {
+        ending(check.exit)
+      }
+
+      "failed its check: the check {how}"
+    }
     :survivors => "left {listing(shutdown.survivors, "process running", "processes running")}"
     :locks => "left {listing(shutdown.locks, "lock held", "locks held")}"
     :cut_off => "{ending(shutdown.exit)} in the middle of its work, with no handler"

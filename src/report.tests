@@ -70,6 +70,44 @@ test "each failure is explained, with a command to repeat it, and each miss is o
     """
 }
 
+test "the work and the check are listed among the other faults, and quoted only if they failed" {
+  work = grading.WorkEnding { outlasted_signal: true, exit: :status(0), last_output: ["sent"] }
+  check = grading.CheckEnding { patience: 10s, exit: :status(0), last_output: ["reading"] }
+  sound = Shutdown { ..tidy(:busy), work, check, locks: ["db.lock"], took: 600ms }
+  spoiled = Shutdown {
+    ..sound,
+    work: grading.WorkEnding { ..work, exit: :signal(13) },
+    check: grading.CheckEnding { ..check, exit: :hung },
+  }
+
+  expect report_of(Card { hits: [hit(:busy_file, sound), hit(:busy_file, spoiled)] }) == """
+    phase  grade  counted  twice  slowest  evidence
+    busy   F      2 of 2   0      600ms    its busy file had appeared
+
+    Overall: F
+    Work: 1 finished, 1 dropped, 0 unknown
+
+    Failures (repeat them from /home/ann)
+
+    D: busy, 25ms in
+      left 1 lock held: db.lock
+      took 600ms, which is over half of its 1s
+      | bye
+      repeat: card --trial busy:25ms
+
+    F: busy, 25ms in
+      failed its check: the check was still running after 10s
+      left 1 lock held: db.lock
+      dropped its work: the work command died of SIGPIPE
+      took 600ms, which is over half of its 1s
+      | bye
+      | work: sent
+      | check: reading
+      repeat: card --trial busy:25ms
+
+    """
+}
+
 test "a second signal is reported only if it was sent" {
   was_signaled_twice = each(true, false)
   shutdown = Shutdown { ..tidy(:idle), exit: :status(1), was_signaled_twice }

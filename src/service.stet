@@ -10,7 +10,7 @@ import unix
 import ./connections { Sockets }
 import ./evidence { BusyFile, Load, Look, Meter, Work }
 import ./family { Family }
-import ./grading { Dismissal, WorkEnding }
+import ./grading { CheckEnding, Dismissal, Phase, WorkEnding, WorkOutcome }
 import ./job { Job }
 import ./litter { Link, ScratchPath }
 import ./options { Options }
@@ -229,6 +229,20 @@ pub fn Service.finish_work(edit self, outlasted_signal: Bool) -> WorkEnding? {
 
 pub fn Service.last_work_output(self) -> List<Text> {
   if @worker is some(worker) { worker.job.output.last_lines() } else { [] }
+}
+
+// Runs the author's check, if there is one, and clears away all that it starts.
+pub fn Service.check(self, phase: Phase, work: WorkOutcome?) -> CheckEnding? {
+  command = try @options.check
+  variables = [
+    exec.Variable { name: "SCRATCH", value: @scratch_name },
+    exec.Variable { name: "PHASE", value: phase.name },
+    exec.Variable { name: "WORK", value: work?.name else "" },
+  ]
+
+  var job = Job.start(["/bin/sh", "-c", "--", command], none, variables)
+  exit = job.finish(@options.patience)
+  CheckEnding { patience: @options.patience, exit, last_output: job.output.last_lines() }
 }
 
 pub fn Service.age(self) -> Duration { Clock.monotonic() - @launched }

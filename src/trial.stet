@@ -334,9 +334,10 @@ fn watch_shutdown(edit service: Service, trial: Trial, landing: Landing) -> Shut
   exit = service.job.sweep() else panic("nothing has swept the service yet")
   job.kill_strays()
 
-  // The files are listed first, so that what happens during the wait can't add litter or hide it.
+  // The files are listed first, so that neither command can add litter or hide it in its wait.
   files = service.files()
   work = service.finish_work(outlasted_signal: landing.is_work_running)
+  check = service.check(trial.phase, work.map(ending => ending.outcome()))
   Shutdown {
     phase: trial.phase,
     signal: u8(service.options.signal.kind.number),
@@ -349,5 +350,6 @@ fn watch_shutdown(edit service: Service, trial: Trial, landing: Landing) -> Shut
     locks,
     survivors,
     work,
+    check,
   }
 }

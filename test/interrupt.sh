@@ -16,6 +16,7 @@ case $stage in
   rehearsal) touch "$cue"; exec sleep 600 ;;
   shutdown) trap 'touch "$cue"' TERM ;;
   linger) trap '(sleep 0.3; touch "$cue") & exit' TERM ;;
+  work | check) trap 'touch stopped; exit' TERM ;;
 esac
 echo ready
 while :; do sleep 0.05; done
@@ -42,6 +43,22 @@ for stage in rehearsal shutdown linger; do
     cue=$PWD/$stage-$signal
     python3 -c "$interrupt" "$signal" "$cue" "$PROGRAM" --trial idle:0s --ready output:ready \
       --patience 5m --grace 5m --linger 5m -- sh "$PWD/service.sh" "$cue" "$stage" > out 2> err ||
+      fail "$signal during the $stage"
+    [ ! -s out ] || fail "$signal during the $stage: a report was printed"
+    expect_nothing_left
+  done
+done
+
+# The work command and the check make the cue themselves, once the service has stopped.
+for stage in work check; do
+  for signal in SIGINT SIGTERM SIGHUP; do
+    cue=$PWD/$stage-$signal
+    stay='cd "$SCRATCH"; touch working; until [ -e stopped ]; do sleep 0.05; done
+      setsid sleep 600 & sleep 0.5; touch "'$cue'"; sleep 600'
+    if [ "$stage" = work ]; then wait=5m work=$stay; else wait=0s work='touch "$SCRATCH/working"'; fi
+    python3 -c "$interrupt" "$signal" "$cue" "$PROGRAM" --trial busy:0s --ready output:ready \
+      --busy-file working --work "$work" --work-wait "$wait" --check "$stay" --patience 5m \
+      --linger 10ms -- sh "$PWD/service.sh" "$cue" "$stage" > out 2> err ||
       fail "$signal during the $stage"
     [ ! -s out ] || fail "$signal during the $stage: a report was printed"
     expect_nothing_left
