@@ -1,7 +1,8 @@
 # Shutdown Report Card
 
 `report-card` tells a service to stop while it's starting, idle and busy, sometimes twice in quick
-succession. Then it grades how the service exited and what it left behind. It runs on Linux.
+succession. Then it grades how the service exited, what it left behind, and what became of its work
+and its data. It runs on Linux.
 
     stet release -o out/report-card
 
@@ -28,7 +29,7 @@ Both of those get an A. Each failure comes with a command that repeats just its 
       repeat: out/report-card --trial=idle:0s --ready=output:ready -- samples/runaway.sh
 
 The other samples get ready in the same way. `late-trap.sh` litters during startup, `jumpy.py`
-litters after a second signal, and `deaf.sh` never stops. `web.py 8123 careless` drops its work.
+litters after a second signal, and `deaf.sh` never stops. `web.py 8123 careless` has no handler.
 
 The exit code is 1 if any trial got less than an A or an uncounted run failed. Otherwise it's 0 if
 every phase got an A, and 3 if one is untested. It's 2 if the test couldn't be run.
@@ -44,12 +45,78 @@ The signal goes to its main process alone, as with `docker stop`, so it has to t
 | `--ready output:TEXT` | It's ready once it has printed TEXT. Its output is a pipe, so it has to flush. |
 | `--ready file:PATH` | It's ready once PATH exists in its folder. |
 | `--ready port:NUMBER` | It's ready once one of its processes listens on that TCP port. |
-| `--work COMMAND` | A shell command that makes work. It runs in your folder, with the service's in `$SCRATCH`. If one request is over in a moment, make it a loop. |
+| `--work COMMAND` | A shell command that makes work. It runs in your folder, with the service's in `$SCRATCH`. If one request is over in a moment, make it a loop, as shown below. |
+| `--work-wait TIME` | How long the work command has to end once the service is gone. It's 2s by default, and may be `0s`. |
+| `--check COMMAND` | A shell command that succeeds if the service left its data sound. |
 | `--busy-file PATH` | A file that the service has only while it's working. |
 | `--keep PATH` | Lasting data: a file, a folder, or a pattern such as `'*.db'` or `'**/*.log'`. You can repeat it. |
 | `--trial PHASE:DELAY[:GAP]` | Run just this trial: signal DELAY into the phase, and again after GAP. You can repeat it. |
 
 `--help` has the rest: the signal (SIGTERM), the grace period (5s), the number of rounds and the waits.
+
+## The work
+
+In a counted busy trial, the work command runs on while the service stops. Once the service and any
+survivors are gone, it has `--work-wait` to end, and then whatever is left of it is killed. Its own
+process decides the outcome:
+
+- **finished:** it ended after the first signal, with status 0.
+- **dropped:** it ended after the first signal, with another status or by a signal that the tester
+  didn't send. That's a C, even after a second signal.
+- **unknown:** it had ended before the first signal, or the tester had to kill it. That's no fault.
+
+`hasty.py` exits cleanly, but drops its request:
+
+    $ out/report-card --trial busy:100ms --ready port:8123 --work 'curl -fsS localhost:8123' \
+        -- samples/hasty.py 8123
+    ...
+    Overall: C
+    Work: 0 finished, 1 dropped, 0 unknown
+    ...
+    C: busy, 100ms in
+      dropped its work: the work command exited with status 52
+      | work: curl: (52) Empty reply from server
+
+A loop of requests has to succeed when a new connection is refused (curl's status 7), and fail when
+a request is cut off. With this one, `web.py` gets an A and `hasty.py` a C:
+
+    --work 'while :; do curl -fsS localhost:8123; s=$?; case $s in 0) ;; 7) exit 0;; *) exit $s;; esac; done'
+
+A connection that's still in the kernel's queue when the server stops listening is cut off too.
+
+**Only the work command's status is judged.** A command that just queues a job says nothing of what
+became of it, so it needs a check. And `while curl ...; do :; done` succeeds however its last request
+ended. An A with unknown work doesn't show that anything was finished.
+
+## The data
+
+The check runs once in every counted trial, however the service ended, after the service, its
+survivors and the work command are all gone. It runs in your folder, with:
+
+- `$SCRATCH`: the service's folder, not yet removed.
+- `$PHASE`: startup, idle or busy.
+- `$WORK`: the outcome above, or empty outside busy. Use it to check that finished work was stored.
+
+It passes if its own process ends with status 0 within `--patience`. Anything else is an F for that
+trial, and the rest still run. Whatever is left of it is then killed. `torn.sh` exits cleanly, but
+leaves its ledger half written:
+
+    $ out/report-card --trial busy:0s --ready output:ready --keep ledger \
+        --work 'touch "$SCRATCH/job"' --busy-file working \
+        --check 'cd "$SCRATCH"; [ ! -e ledger ] || tail -n 1 ledger | grep -qx end' -- samples/torn.sh
+    ...
+    Overall: F
+    Work: 0 finished, 0 dropped, 1 unknown
+    ...
+    F: busy, 0s in
+      failed its check: the check exited with status 1
+      | ready
+
+**A check has to allow for a service that was stopped before it wrote anything,** as this one does
+with `[ ! -e ledger ]`.
+
+Neither wait adds to the service's exit time or to its children's `--linger`. Stray files are listed
+before both, so what the two commands do afterward neither adds one nor hides one.
 
 ## Evidence
 
@@ -77,13 +144,13 @@ A trial gets the grade of its worst fault, and a phase that of its worst trial.
 |-|-|
 | A | exited promptly, with status 0 or by the signal (or 128 plus its number), and left nothing |
 | B | took over half of its grace period |
-| C | left stray files, exited with another status, or died under load with no handler |
+| C | left stray files, exited with another status, died under load with no handler, or dropped its work |
 | D | left a process running or a file lock held |
-| F | had to be killed, or died of another signal |
+| F | had to be killed, died of another signal, or failed its check |
 
 The tester begins with a first run, which times the startup and is signaled as soon as it's ready.
 That run and any attempt that missed its moment are *uncounted*, and have no part in a phase's grade.
-But one fails if the service's main process:
+They have no wait for the work, and no check. But one fails if the service's main process:
 
 - ends before it's signaled, by any signal or with any status but 0; or
 - is signaled, and then has to be killed, or dies of a different signal.
@@ -99,11 +166,9 @@ only the first of its attempts that failed so, and the first run has the first t
 If the service exits by itself in the first run, or never gets ready there, it can't be tested at
 all, and the exit code is 2.
 
-**An A under load doesn't show that the work was finished.** The tester doesn't check what became of
-the requests, and it can't tell your handler from a runtime's own. Node, Go and Java each install one
-that just ends the process. So an HTTP server in one of those whose author wrote no handler gets an
-A here, and not a C, though it drops every request in hand. Check that from a client yourself.
-Any handler counts, even one that lets a second signal kill the service in the middle of its work.
+The tester can't tell your handler from a runtime's own. Node, Go and Java each install one that just
+ends the process. Any handler counts, even one that lets a second signal kill the service in the
+middle of its work. So such a service is caught only if the work command or the check then fails.
 
 Stray files are looked for only in the service's folder, so one that it leaves in /tmp isn't found.
 Java ignores `$TMPDIR`, and puts its temporary files there.

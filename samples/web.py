@@ -19,6 +19,9 @@ def stop(_signal, _frame):
 class SlowHandler(http.server.BaseHTTPRequestHandler):
     def do_GET(self):
         time.sleep(0.5)
+        if stopping:
+            # Otherwise this client's next connection could be queued, and then cut off.
+            self.server.server_close()
         self.send_response(204)
         self.end_headers()
 
