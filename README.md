@@ -150,7 +150,7 @@ A trial gets the grade of its worst fault, and a phase that of its worst trial.
 
 The tester begins with a first run, which times the startup and is signaled as soon as it's ready.
 That run and any attempt that missed its moment are *uncounted*, and have no part in a phase's grade.
-They have no wait for the work, and no check. But one fails if the service's main process:
+They have no wait for the work and no check, but one fails if the service's main process:
 
 - ends before it's signaled, by any signal or with any status but 0; or
 - is signaled, and then has to be killed, or dies of a different signal.
@@ -197,6 +197,17 @@ trees of files, is run by hand.
 - Only tested: finding the files, locks and survivors, timing the exit, telling whether the service
   had a handler, that second signals arrive separately, and the wording of the report and its table.
 
+**The work and the data**
+- Proved: a trial whose work was dropped never gets an A, and one whose check didn't pass gets an F.
+  Either way, the exit code isn't 0.
+- Proved: work is called finished or dropped only if its command was seen running after the signal
+  was sent, and was then seen to have ended before the tester cleared it away. It's finished just if
+  its status was 0.
+- Proved: with `--check`, every counted trial is checked, once. The service's survivors are killed
+  and its files are listed before the wait for the work, and the check comes after that.
+- Only tested: how long the two waits are, the check's folder and variables, that an uncounted run
+  has neither, and the totals on the `Work:` line.
+
 **Evidence**
 - Proved: a counted trial's first signal is sent only after the service was paused and what was then
   seen of it was evidence of the phase. A running work command is never evidence by itself.
@@ -227,7 +238,7 @@ trees of files, is run by hand.
 **Clearing up**
 - Proved: once the service is launched, its run ends with a sweep, even after an error or an
   interruption. A sweep succeeds only if it covered the work command too, and its last scan found
-  none of their processes running.
+  none of their processes running. A check that was started always gets a sweep of its own.
 - Proved: every run, counted or not, goes through the wait for the service's children, unless there's
   an error or an interruption.
 - Only tested: how long that wait is, and that nothing is really left after the sweep, even when the

@@ -48,6 +48,9 @@ pub data WorkEnding {
 }
 
 pub fn WorkEnding.outcome(self) -> WorkOutcome {
+  claim (result is not :unknown) == (@outlasted_signal and @exit is :status(_) | :signal(_))
+  claim if result is not :unknown { (result is :finished) == (@exit is :status(0)) }
+
   if not @outlasted_signal or @exit is :hung { return :unknown }
   if @exit == :status(0) { :finished } else { :dropped }
 }
@@ -119,6 +122,12 @@ pub fn Shutdown.grade(self) -> Grade {
       :hung => false
     }
   }
+
+  claim if result == :a and @work is some(work) and work.outlasted_signal {
+    work.exit is :status(0) | :hung
+  }
+
+  claim if result != :f and @check is some(check) { check.exit is :status(0) }
 
   // The scale, as README.md gives it.
   claim (result == :f)

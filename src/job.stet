@@ -103,6 +103,16 @@ pub fn Job.is_running(self) -> Bool { @family.living_founder() is not none }
 
 // Gives the command's own process up to `limit` to end, and then kills whatever is left.
 pub fn Job.finish(edit self, limit: Duration) -> Exit {
+  claim Job.sweep called
+
+  // It has an ending of its own only if it was seen to have ended before anything was killed.
+  claim before Job.is_running(_) { Job.sweep never called and kill_strays never called }
+  claim if succeeds {
+    last Job.is_running returned was_running
+      and last Job.sweep returned some(ending)
+      and result == if was_running { :hung } else { ending }
+  }
+
   has_exited = @wait_for_exit(limit) catch e {
     _ = @sweep()
     fail e
@@ -114,6 +124,10 @@ pub fn Job.finish(edit self, limit: Duration) -> Exit {
 }
 
 fn Job.wait_for_exit(edit self, limit: Duration) -> Bool {
+  claim if succeeds {
+    last Job.is_running returned was_running and result == not was_running
+  }
+
   deadline = Clock.monotonic() + limit
   while @is_running() {
     if Clock.monotonic() >= deadline { return false }

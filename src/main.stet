@@ -64,6 +64,7 @@ fn run_trials(options: Options, trials: [Trial], first_run: Dismissal) -> Card {
   }
 
   claim if succeeds and Service.kill_main called { result.verdict() == :failed }
+  claim if succeeds and options.check is not none { trial.has_checked_every_shutdown() }
 
   claim if succeeds {
     every planned in trials { Trial.attempts(planned, _) called }
@@ -104,6 +105,13 @@ fn tester_name() -> Text {
 fn run(options: Options) -> u8 {
   claim if succeeds {
     every trial.watch_shutdown(_, _, _) returned shutdown { shutdown.grade() == :a or result == 1 }
+  }
+
+  // With --check, no counted trial goes unchecked, and the run fails unless every check passed.
+  claim if succeeds and options.check is not none {
+    every trial.watch_shutdown(_, _, _) returned shutdown {
+      shutdown.check is some(check) and (check.exit is :status(0) or result == 1)
+    }
   }
 
   // A crash or a hang in an uncounted run makes the overall grade an F, and the exit code 1.

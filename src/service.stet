@@ -10,7 +10,7 @@ import unix
 import ./connections { Sockets }
 import ./evidence { BusyFile, Load, Look, Meter, Work }
 import ./family { Family }
-import ./grading { CheckEnding, Dismissal, Phase, WorkEnding, WorkOutcome }
+import ./grading { CheckEnding, Dismissal, Exit, Phase, WorkEnding, WorkOutcome }
 import ./job { Job }
 import ./litter { Link, ScratchPath }
 import ./options { Options }
@@ -222,6 +222,13 @@ pub fn Service.is_work_running(self) -> Bool { @worker is some(worker) and worke
 
 // Gives the work command its time to end. Returns none if the service was given no work.
 pub fn Service.finish_work(edit self, outlasted_signal: Bool) -> WorkEnding? {
+  claim if succeeds { (result is not none) == (old self).has_had_work() }
+  claim if succeeds and result is some(work) {
+    work.outlasted_signal == outlasted_signal
+      and last Job.finish returned exit
+      and work.exit == exit
+  }
+
   edit worker = @worker else return none
   exit = worker.job.finish(@options.work_wait)
   WorkEnding { outlasted_signal, exit, last_output: worker.job.output.last_lines() }
@@ -233,6 +240,14 @@ pub fn Service.last_work_output(self) -> List<Text> {
 
 // Runs the author's check, if there is one, and clears away all that it starts.
 pub fn Service.check(self, phase: Phase, work: WorkOutcome?) -> CheckEnding? {
+  claim if succeeds { (result is none) == (@options.check is none) }
+  claim if succeeds and result is some(check) {
+    last Job.finish returned exit and check.exit == exit
+  }
+
+  claim Job.start.calls.size <= 1
+  claim after Job.start(_, _, _, _) returned _ { Job.sweep called }
+
   command = try @options.check
   variables = [
     exec.Variable { name: "SCRATCH", value: @scratch_name },
@@ -418,6 +433,16 @@ pub fn Service.wait_for_exit(edit self, limit: Duration) -> Bool {
 pub fn Service.wait_for_children(edit self) {
   deadline = @age() + @options.linger
   while not @job.has_ended() and @age() < deadline { @wait(poll_interval) }
+}
+
+// Kills whatever the service has left running, and returns how its main process ended.
+pub fn Service.clear_away(edit self) -> Exit {
+  claim before Job.sweep(swept) { identical(swept, old @job) }
+  claim if succeeds { last Job.sweep returned some(ending) and result == ending }
+
+  exit = @job.sweep() else panic("nothing has swept the service yet")
+  job.kill_strays()
+  exit
 }
 
 // Stops a run that counts toward no phase. It gets as long as a graded one, since killing it or its

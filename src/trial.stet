@@ -3,7 +3,6 @@ import ./card { Card, Hit, Miss, MissReason, UncountedFailure }
 import ./defense
 import ./evidence { Evidence, Look }
 import ./grading { Dismissal, Exit, Phase, Shutdown }
-import ./job { Job }
 import ./leftovers
 import ./litter
 import ./options { Options }
@@ -56,6 +55,7 @@ pub fn run(options: Options, attempts: [Trial], edit card: Card) {
   }
 
   claim if succeeds and Service.kill_main called { card.verdict() == :failed }
+  claim if succeeds and options.check is not none { has_checked_every_shutdown() }
 
   var has_failed = false
   for index, trial in attempts {
@@ -90,6 +90,10 @@ pub spec fn has_failed_a_dismissal() -> Bool {
   any Service.dismiss(_) returned dismissal { dismissal.has_failed() }
 }
 
+pub spec fn has_checked_every_shutdown() -> Bool {
+  every watch_shutdown(_, _, _) returned shutdown { shutdown.check is not none }
+}
+
 spec fn adds_only_a_failed_attempt(was: [UncountedFailure], now: [UncountedFailure]) -> Bool {
   now == was
     or (now.last() is some(failed)
@@ -110,6 +114,8 @@ fn attempt(edit service: Service, trial: Trial) -> Outcome {
   claim if succeeds and result is :miss(_, dismissal) {
     last Service.dismiss returned ended and dismissal == ended
   }
+
+  claim if succeeds and service.options.check is not none { has_checked_every_shutdown() }
 
   // Hit or missed, a run that goes as planned gives the service's children their time to exit.
   claim if succeeds { Service.wait_for_children returned _ }
@@ -243,12 +249,21 @@ fn signal_if_in(edit service: Service, phase: Phase) -> Landing? {
       and look.evidence() == landing.evidence
   }
 
+  // The work has outlasted the signal only if it was seen running once that had been sent, and it's
+  // looked at before the service can act on the signal.
+  claim before Service.is_work_running(_) {
+    Service.tell_to_stop returned true and not Service.resume called
+  }
+
+  claim if succeeds and result is some(landing) {
+    last Service.is_work_running returned seen and landing.is_work_running == seen
+  }
+
   load = service.measure_load()
   var landing: Landing? = none
   if service.pause() is some(paused)
       and service.look(load).evidence_for(phase) is some(evidence)
       and service.tell_to_stop() {
-    // This is read after the signal, and before the service can act on it.
     is_work_running = service.is_work_running()
     landing = Landing { evidence, paused, age: service.age(), is_work_running }
   }
@@ -316,10 +331,34 @@ fn watch_shutdown(edit service: Service, trial: Trial, landing: Landing) -> Shut
   // A service that had to be killed has hung, and any other is graded on how it really ended.
   claim if succeeds and Service.kill_main called { result.exit == :hung }
   claim if succeeds and Service.kill_main never called {
-    last Job.sweep returned some(ending) and result.exit == ending
+    last Service.clear_away returned ending and result.exit == ending
   }
 
   claim before leftovers.locks(_) { leftovers.survivors returned _ }
+
+  // The work and the check are graded on how they really ended.
+  claim if succeeds {
+    last Service.finish_work(_, outlasted) returned work
+      and outlasted == landing.is_work_running
+      and result.work == work
+  }
+
+  claim if succeeds {
+    Service.check.calls.size == 1 and last Service.check returned check and result.check == check
+  }
+
+  claim if succeeds { (result.check is none) == (service.options.check is none) }
+
+  // What the service left is found before the wait for the work, and the check comes last.
+  claim before Service.finish_work(_, _) {
+    leftovers.locks returned _ and Service.clear_away returned _ and Service.files returned _
+  }
+
+  claim before Service.check(_, phase, outcome) {
+    phase == trial.phase
+      and last Service.finish_work returned work
+      and outcome == work.map(ending => ending.outcome())
+  }
 
   grace = service.options.grace
   deadline = landing.age + grace
@@ -331,8 +370,7 @@ fn watch_shutdown(edit service: Service, trial: Trial, landing: Landing) -> Shut
 
   survivors = leftovers.survivors(edit service)
   locks = leftovers.locks(service)
-  exit = service.job.sweep() else panic("nothing has swept the service yet")
-  job.kill_strays()
+  exit = service.clear_away()
 
   // The files are listed first, so that neither command can add litter or hide it in its wait.
   files = service.files()
