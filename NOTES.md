@@ -59,7 +59,8 @@ The owner has settled these, and README.md gives their limits:
 - The work command has outlasted the signal if its own process is there just after that's sent, while
   the service is still paused. One that's on its way out at that instant has outlasted it.
 - Stray files are listed once the service and its survivors are gone. A file that the work command
-  has put in the scratch folder by then is litter like any other.
+  has put in the scratch folder by then is litter like any other. If it changes a tree that's over
+  about 64 folders deep while that's being listed, the tester may stop with code 2.
 - The check finds each folder with the permissions that the service left on it.
 - A lock is an flock or fcntl lock that a survivor holds, on any file. A lock file that's merely
   left on disk is litter. The descriptors of a process that hides them from this user aren't seen,
