@@ -307,10 +307,22 @@ fn Service.listens_on(edit self, port: Int) -> Bool {
   connections.listens_on(connections.held_by(@job.family.members), port)
 }
 
+// A look is also denied if a link on the way is removed just then, so a denial has to be repeated.
+const denials_to_believe = 5
+
 fn Service.has_file(self, path: ScratchPath) -> Bool {
-  (io.stat_no_follow(@path_through_links(path.name)) is not none) catch e {
-    // Where a folder above it should be, there's a file, or a link that goes round in a loop.
-    if e.reason is :not_folder | :invalid { false } else { fail e }
+  var denials = 0
+  loop {
+    found = io.stat_no_follow(@path_through_links(path.name)) catch e {
+      // Where a folder above it should be, there's a file, or a link that goes round in a loop.
+      if e.reason is :not_folder | :invalid { return false }
+      if e.reason is not :denied { fail e }
+      denials += 1
+      if denials == denials_to_believe { fail e }
+      continue
+    }
+
+    return found is not none
   }
 }
 

@@ -18,3 +18,15 @@ done
 # The way to it may lead out of the scratch folder.
 card 0 --trial idle:0s --ready file:run/up --keep run -- sh -c '
   rm -f "$1/up"; ln -s "$1" run; sleep 0.3; touch run/up; exec sleep 600' sh "$PWD"
+
+# A link on the way may be removed just as it's being followed.
+card 0 --trial idle:0s --patience 60s --ready file:run/up --keep run -- python3 -c '
+import os, time
+for _ in range(3000):
+    os.symlink("nowhere", "run")
+    time.sleep(0.0005)
+    os.remove("run")
+    time.sleep(0.0005)
+os.mkdir("run")
+open("run/up", "w")
+time.sleep(600)'
