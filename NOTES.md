@@ -1,7 +1,10 @@
 # Notes
 
 ## Open questions
-None is open.
+- What if the prepared folder already holds the file that `--ready file:` names? The ticket has it
+  copied, but the service would then look ready from its launch, and idle trials could count while
+  it's starting, against rule 2. For now such a folder can't be used: the tester names the file and
+  stops with code 2.
 
 The owner has settled these, and README.md gives their limits:
 - The pause stays. A service has to retry an interrupted call.
@@ -27,6 +30,8 @@ The owner has settled these, and README.md gives their limits:
    code 0.
 8. Work is called finished or dropped only if its command ended by itself after the signal.
 9. With `--check`, no counted trial goes unchecked.
+10. With `--from`, every run gets a fresh copy of its own, and the tester never changes my prepared
+    folder.
 
 ## Other rules
 - The first run times the startup, and the startup trials are spread over that time. If the service
@@ -69,6 +74,13 @@ The owner has settled these, and README.md gives their limits:
   litter, but what else is in them is.
 - A `--keep` that names a symbolic link, or goes through one, also keeps what that leads to. `**`
   doesn't go through links, and one that's merely inside a kept folder keeps nothing else.
+- The prepared folder is read anew for each run. It may itself be named through a link. It can't be
+  used if the scratch folders would be made inside it, since that would change it.
+- A copy has all twelve bits of each mode, whatever the umask. It belongs to whoever runs the tester,
+  and has new times and none of the original's ACLs or attributes. Hard links become separate files.
+- A copied path isn't a stray file even if the service has put something of another kind there.
+- A busy file that came from the prepared folder is no evidence of work. Until the service removes
+  it, neither idle nor busy trials count.
 - A failure lists five names of each kind and counts the rest, and quotes the last three lines of
   the service's output.
 - Scratch folders are removed, lasting data and all. A tester that gets SIGKILL or SIGQUIT leaves
