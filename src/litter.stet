@@ -136,19 +136,27 @@ fn folders_of_lasting_data(paths: [Text], declared: [Lasting]) -> Set<Text> {
 }
 
 // Returns the litter among `paths`, which are all the files and folders in the scratch folder.
-pub fn find(paths: [Text], declared: [Lasting]) -> List<Text> {
+// `copied` has the paths that came from the prepared folder.
+pub fn find(paths: [Text], declared: [Lasting], copied: Set<Text>) -> List<Text> {
   claim every path in result {
     paths.has(path) and every lasting in declared { not is_declared(lasting, path) }
   }
 
+  claim every path in result { not copied.has(path) }
+
   // All the rest is litter, but for the folders that lasting data is in, or was declared to be in.
   claim every path in paths {
-    result.has(path) or is_kept(declared, path) or holds_lasting_data(paths, declared, path)
+    result.has(path)
+      or copied.has(path)
+      or is_kept(declared, path)
+      or holds_lasting_data(paths, declared, path)
   }
 
   // A name that the author spelled out is safe, whatever it means as a pattern.
   claim every lasting in declared { not result.has(lasting.path) }
 
   folders = folders_of_lasting_data(paths, declared)
-  paths.filter(path => not folders.has(path) and not declared.any(lasting => lasting.covers(path)))
+  paths.filter(path => {
+    not (copied.has(path) or folders.has(path) or declared.any(lasting => lasting.covers(path)))
+  })
 }

@@ -3,7 +3,7 @@ fn declare(patterns: [Str]) -> List<Lasting> {
 }
 
 fn litter_among(paths: Str, patterns: Str) -> Text {
-  find(paths.words().map(path => copy path), declare(patterns.words().list())).join(" ")
+  find(paths.words().map(path => copy path), declare(patterns.words().list()), Set()).join(" ")
 }
 
 test litter_among {
@@ -18,6 +18,21 @@ test litter_among {
   "log.1 log.1/x lock", "log.* state"        => "lock"
 }
 
+// The prepared folder had count, data and data/table.
+fn litter_after_copy(paths: Str, patterns: Str) -> Text {
+  copied = Set.of("count data data/table".words().map(path => copy path))
+  find(paths.words().map(path => copy path), declare(patterns.words().list()), copied).join(" ")
+}
+
+test litter_after_copy {
+  "count data data/table", ""           => ""
+  "", ""                                => ""
+  "count2 data data/junk table", ""     => "count2 data/junk table"
+  "count count/x", ""                   => "count/x"
+  "data data/junk junk", "data"         => "junk"
+  "data data/a.db data/junk", "**/*.db" => "data/junk"
+}
+
 // `current` is a link to the folder old/v1, `top` to the scratch folder and `pid` to a file.
 fn litter_with_links(patterns: Str) -> Text {
   paths = "a.pid current old old/v1 old/v1/db pid top".words().map(path => copy path)
@@ -26,7 +41,7 @@ fn litter_with_links(patterns: Str) -> Text {
     Link { path: "top", target: "", is_to_folder: true },
     Link { path: "pid", target: "a.pid", is_to_folder: false },
   ]
-  find(paths, through_links(declare(patterns.words().list()), links)).join(" ")
+  find(paths, through_links(declare(patterns.words().list()), links), Set()).join(" ")
 }
 
 test litter_with_links {
@@ -56,11 +71,17 @@ fn path_of(names: [Name]) -> Text { names.map(name => name.name).join("/") }
 
 fn is_inside(inner: [Name], outer: [Name]) -> Bool { inner.first_items(outer.size) == outer }
 
-test "litter is what's neither inside nor above a declared path" (
+test "litter is what wasn't copied, and is neither inside nor above a declared path" (
   files: List<Names>,
   kept: List<Names>,
+  prepared: List<Names>,
 ) {
   expected = files.filter(file => not kept.any(k => is_inside(file, k) or is_inside(k, file)))
   declared = kept.flat_map(names => declare([path_of(names)]))
-  expect find(files.map(file => path_of(file)), declared) == expected.map(file => path_of(file))
+  paths = files.map(file => path_of(file))
+  expect find(paths, declared, Set()) == expected.map(file => path_of(file))
+
+  made = expected.filter(file => not prepared.has(file))
+  copied = Set.of(prepared.map(file => path_of(file)))
+  expect find(paths, declared, copied) == made.map(file => path_of(file))
 }

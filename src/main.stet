@@ -12,6 +12,7 @@ import ./grading { Dismissal, Phase }
 import ./job
 import ./options { Options }
 import ./plan { Trial }
+import ./prepared
 import ./rehearsal
 import ./report
 import ./service { Service }
@@ -126,7 +127,7 @@ fn run(options: Options) -> u8 {
     last choose_trials returned trials and run_trials(_, trials, _) returned _
   }
 
-  claim before service.launch(given, _) { identical(given, options) }
+  claim before service.launch(given, _, _) { identical(given, options) }
 
   // Each failure is printed with the command for its own trial, second signal and all.
   claim if succeeds {
@@ -167,6 +168,7 @@ fn run_and_explain(options: Options) -> u8 {
         for line in failure.last_output { io.print_error("  | {line}") }
         code
       }
+      prepared.Unusable(failure) => complain("can't copy the prepared folder: {failure.problem}")
       io.Error(failure) => complain("{failure}")
       error.Error(failure) => complain("{failure}")
     }

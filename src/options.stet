@@ -8,6 +8,7 @@ import ./plan { Trial }
 // Tells a service to stop while it's starting, idle and busy, and grades how it exits.
 pub data Options {
   ready: Sign,  // how to tell that the service is ready: output:TEXT, file:PATH or port:NUMBER
+  from: cli.File?,  // a prepared folder, whose contents are copied into the service's for each run
   work: Text?,  // a shell command that makes work. $SCRATCH is the service's folder
   work_wait: WaitOrZero = 2s,  // how long the work command has to end once the service is gone
   // a shell command that succeeds if the data is sound. It gets $SCRATCH, $PHASE and $WORK
@@ -20,11 +21,13 @@ pub data Options {
   patience: Wait = 10s,  // how long to wait for it to be ready, quiet or busy, and for the check
   rounds: Rounds = 3,  // how many moments to try in each phase
   trials: List<Trial>,  // run just this trial, as named in a report
-  command: Words,  // the service and its arguments, after --. It starts in an empty folder
+  // the service and its arguments, after --. It starts in a new folder, empty but for --from
+  command: Words,
 }
 
 pub Options is cli.Cli {
   ready as "--ready SIGN",
+  from as "--from FOLDER",
   work as "--work COMMAND",
   work_wait as "--work-wait TIME",
   check as "--check COMMAND",
@@ -45,6 +48,7 @@ type Words = List<Text> where it.size > 0
 pub fn Options.command_to_repeat(self, tester: Str, trial: Trial) -> Text {
   defaults = Options {
     ready: @ready,
+    from: none,
     work: none,
     check: none,
     busy_file: none,
@@ -58,6 +62,7 @@ pub fn Options.command_to_repeat(self, tester: Str, trial: Trial) -> Text {
     option("trial", "{trial}"),
     option("ready", "{@ready}"),
   ]
+  if @from is some(folder) { words.push(option("from", folder.text())) }
   if @work is some(work) { words.push(option("work", work)) }
   if @work_wait != defaults.work_wait { words.push(option("work-wait", "{@work_wait}")) }
   if @check is some(check) { words.push(option("check", check)) }

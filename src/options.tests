@@ -1,13 +1,16 @@
+import system { FakeEnv }
 import ./grading
 
 fn parsed(line: Str) -> Options {
   words = shlex.split(line) else panic("the line is quoted properly")
-  cli.parse<Options>("card", words[1..].map(word => word[..]))
+  with Env = FakeEnv { arguments: copy words[1..], trusts_arguments: true } {
+    cli.read<Options>("card")
+  }
 }
 
 test "the command to repeat a trial keeps every setting, and quotes it for a shell" {
   trial = Trial { phase: :busy, delay: 25ms, gap: 1ms }
-  settings = `--ready='output:is up' --work='a | b' --work-wait=0s --check='[ -s "$SCRATCH/a.db" ]' --busy-file=run/busy --keep='*.db' --keep=data --signal=int --grace=1.5s --linger=1s --patience=60s`
+  settings = `--ready='output:is up' --from='./my data/' --work='a | b' --work-wait=0s --check='[ -s "$SCRATCH/a.db" ]' --busy-file=run/busy --keep='*.db' --keep=data --signal=int --grace=1.5s --linger=1s --patience=60s`
   given = parsed("card --trial idle:0s --rounds 9 {settings} -- sh -c 'echo \"$A\"' --help")
   command = given.command_to_repeat("./my card", trial)
   expect command == "'./my card' --trial=busy:25ms:1ms {settings} -- sh -c 'echo \"$A\"' --help"
@@ -20,6 +23,7 @@ type Argument = Text where not it.has(0)
 // Options, with the paths as text, so that they can be generated and compared.
 data Settings {
   ready: Argument,
+  from: Argument?,
   work: Argument?,
   check: Argument?,
   busy_file: Argument?,
@@ -32,6 +36,7 @@ data Settings {
 fn Settings.of(options: Options) -> Settings {
   Settings {
     ready: "{options.ready}",
+    from: options.from.map(folder => copy folder.text()),
     work: options.work.map(work => copy work),
     check: options.check.map(check => copy check),
     busy_file: options.busy_file.map(path => copy path.name),
@@ -42,10 +47,16 @@ fn Settings.of(options: Options) -> Settings {
   }
 }
 
+// Only a command line can make a cli.File.
+fn folder_named(name: Str) -> cli.File? {
+  (parsed("card --ready port:80 --from={shlex.quote(name)} -- service").from) catch _ { none }
+}
+
 // Leaves out whatever the command line would refuse.
 fn Settings.options(self, kind_of_sign: Str) -> Options {
   Options {
     ready: Sign.read("{kind_of_sign}:{@ready}") else :tcp_port(80),
+    from: folder_named(@from else ""),
     work: @work.map(work => copy work),
     check: @check.map(check => copy check),
     busy_file: ScratchPath.parse(@busy_file else ""),

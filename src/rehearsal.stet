@@ -52,7 +52,8 @@ pub fn run(options: Options) -> Rehearsal {
   problem = if is_running {
     "the service didn't show {options.ready} within {options.patience}"
   } else {
-    "the service exited by itself. It has to stay in the foreground, and it starts in an empty folder, so give it absolute paths"
+    folder = if options.from is none { "an empty folder" } else { "a copy of the prepared folder" }
+    "the service exited by itself. It has to stay in the foreground, and it starts in {folder}, so give it absolute paths"
   }
 
   fail WontStart { problem, last_output }

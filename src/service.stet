@@ -14,6 +14,7 @@ import ./grading { CheckEnding, Dismissal, Exit, Phase, WorkEnding, WorkOutcome 
 import ./job { Job }
 import ./litter { Link, ScratchPath }
 import ./options { Options }
+import ./prepared
 import ./proc
 
 // How often the tester looks at a service that it's waiting for.
@@ -23,6 +24,7 @@ pub type Service {
   pub readonly options: Options,
   scratch: Path,
   pub readonly scratch_name: Text,  // its absolute path, with no links in it
+  pub readonly copied: Set<Text>,   // the paths in it that came from the prepared folder
   pub job: Job,
   launched: MonotonicTime,
   pub readonly was_ready: Bool = false,
@@ -49,10 +51,11 @@ type Worker { job: Job, look_before: Look, sockets_before: Sockets }
 // Launches the service and calls `use`. However that ends, the service's processes and its folder
 // are gone afterward.
 pub fn with_service<T: Owned, E>(options: Options, use: fn(edit Service) -> T fails E) -> T {
-  claim after launch(_, _) returned _ { Service.sweep called }
+  claim after launch(_, _, _) returned _ { Service.sweep called }
 
   io.with_temp_folder(scratch => {
-    var service = launch(options, scratch)
+    copied = fill(options, scratch)
+    var service = launch(options, scratch, copied)
     outcome = use(edit service) catch e {
       service.sweep()
       fail e
@@ -63,7 +66,15 @@ pub fn with_service<T: Owned, E>(options: Options, use: fn(edit Service) -> T fa
   })
 }
 
-fn launch(options: Options, scratch: Path) -> Service {
+// Copies in the prepared folder, if there is one, and returns the paths that came from it.
+fn fill(options: Options, scratch: Path) -> Set<Text> {
+  from = options.from else return Set()
+  copied = prepared.copy_into(scratch, from.path())
+  set_folder_modes(scratch, copied.folder_modes)
+  copied.paths
+}
+
+fn launch(options: Options, scratch: Path, take copied: Set<Text>) -> Service {
   claim if succeeds { identical(result.options, options) }
   claim if succeeds { not result.was_ready and not result.has_had_work() }
 
@@ -81,7 +92,7 @@ fn launch(options: Options, scratch: Path) -> Service {
 
   awaited: Text? = if options.ready is :output(text) { text } else { none }
   job = Job.start(words, scratch, variables, awaited)
-  Service { options, scratch, scratch_name, job, launched: Clock.monotonic() }
+  Service { options, scratch, scratch_name, copied, job, launched: Clock.monotonic() }
 }
 
 fn Service.sweep(edit self) {
@@ -104,7 +115,7 @@ pub data Files { paths: List<Text> = [], links: List<Link> = [] }
 pub fn Service.files(self) -> Files {
   opened = @open_up()
   links = opened.link_paths.filter_map(path => @link_at(path))
-  @restore(opened.old_modes)
+  set_folder_modes(@scratch, opened.old_modes)
   Files { paths: opened.paths, links }
 }
 
@@ -156,9 +167,9 @@ fn Service.open_up(self) -> Opened {
   opened
 }
 
-fn Service.restore(self, modes: Map<Text, Int>) {
+fn set_folder_modes(scratch: Path, modes: Map<Text, Int>) {
   if modes.is_empty() { return }
-  file_trees.walk_to_edit(@scratch, entry => {
+  file_trees.walk_to_edit(scratch, entry => {
     if entry.event is :leaving(..)
         and modes.get(system.decode_file_name(entry.relative_path)) is some(mode) {
       set_mode(entry, mode)

@@ -322,9 +322,10 @@ fn watch_shutdown(edit service: Service, trial: Trial, landing: Landing) -> Shut
       and last litter.through_links(kept, links) returned lasting
       and identical(kept, old service.options.keep)
       and links == files.links
-      and last litter.find(paths, declared) returned found
+      and last litter.find(paths, declared, copied) returned found
       and paths == files.paths
       and identical(declared, lasting)
+      and identical(copied, old service.copied)
       and result.litter == found
   }
 
@@ -376,6 +377,7 @@ fn watch_shutdown(edit service: Service, trial: Trial, landing: Landing) -> Shut
   files = service.files()
   work = service.finish_work(outlasted_signal: landing.is_work_running)
   check = service.check(trial.phase, work.map(ending => ending.outcome()))
+  lasting = litter.through_links(service.options.keep, files.links)
   Shutdown {
     phase: trial.phase,
     signal: u8(service.options.signal.kind.number),
@@ -384,7 +386,7 @@ fn watch_shutdown(edit service: Service, trial: Trial, landing: Landing) -> Shut
     was_signaled_twice,
     exit: if has_exited { exit } else { :hung },
     took,
-    litter: litter.find(files.paths, litter.through_links(service.options.keep, files.links)),
+    litter: litter.find(files.paths, lasting, service.copied),
     locks,
     survivors,
     work,
