@@ -168,7 +168,7 @@ fn run_and_explain(options: Options) -> u8 {
         for line in failure.last_output { io.print_error("  | {line}") }
         code
       }
-      prepared.Unusable(failure) => complain("can't copy the prepared folder: {failure.problem}")
+      prepared.Unusable(failure) => complain("can't use the prepared folder: {failure.problem}")
       io.Error(failure) => complain("{failure}")
       error.Error(failure) => complain("{failure}")
     }

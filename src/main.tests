@@ -22,6 +22,7 @@ test "a wrong command line is refused before anything runs" with scenarios {
     ("--ready file:../up -- svc", "--ready"),
     ("--ready output:up --grace 0s -- svc", "--grace"),
     ("--ready output:up --work-wait=-1s -- svc", "--work-wait"),
+    ("--ready output:up --from= -- svc", "--from"),
     ("--ready output:up --rounds 0 -- svc", "--rounds"),
     ("--ready output:up --keep /var/data -- svc", "--keep"),
     ("--ready output:up --trial soon -- svc", "--trial"),

@@ -10,6 +10,19 @@ pub data Unusable { problem: Text }
 // The paths that were copied, and the modes that the folders among them have yet to be given.
 pub data Copied { paths: Set<Text> = Set(), folder_modes: Map<Text, Int> = Map() }
 
+// Making a scratch folder in the prepared one would change it, and the copy would never end.
+pub fn check_is_apart(from: Path) {
+  name = io.Folder.open_to_read(from).name catch failure { fail Unusable { problem: "{failure}" } }
+
+  // io.is_within would need the right to edit the prepared folder.
+  top = io.real_path(from)
+  if top == "/" or "{io.real_path(io.temp_folder())}/".starts_with("{top}/") {
+    fail Unusable {
+      problem: "\"{name}\": the scratch folders would be made in it. Set TMPDIR to a folder outside it",
+    }
+  }
+}
+
 pub fn copy_into(scratch: Path, from: Path) -> Copied {
   target = io.Folder.open_to_edit(scratch)
   copy_tree(io.Folder.open_to_read(from), target) catch io.Error(failure) {
@@ -24,16 +37,13 @@ fn copy_tree(source: io.Folder, target: io.Folder) -> Copied {
     if entry.event is :failed(reason) { fail source.error(path, reason) }
     if entry.event is not :found(_) or path.is_empty() { return :enter }
 
-    original = file_trees.metadata_of(entry) else fail source.error(path, :missing)
+    original = file_details.metadata_in(source, path) else fail source.error(path, :missing)
     match original.kind {
       :folder => {
         target.make_folders(path, durable: false)
         copied.folder_modes[path] = original.mode
       }
-      :file => {
-        file = file_trees.open_entry(entry) else fail source.error(path, :missing)
-        copy_file(file, target.create_new(path, replacing: none), original.mode)
-      }
+      :file => copy_file(source.open(path), target.create_new(path, replacing: none), original.mode)
       else => {
         kind = original.kind.name.replace("_", " ")
         fail Unusable {

@@ -53,6 +53,7 @@ type Worker { job: Job, look_before: Look, sockets_before: Sockets }
 pub fn with_service<T: Owned, E>(options: Options, use: fn(edit Service) -> T fails E) -> T {
   claim after launch(_, _, _) returned _ { Service.sweep called }
 
+  if options.from is some(from) { prepared.check_is_apart(from.path()) }
   io.with_temp_folder(scratch => {
     copied = fill(options, scratch)
     var service = launch(options, scratch, copied)
@@ -70,6 +71,15 @@ pub fn with_service<T: Owned, E>(options: Options, use: fn(edit Service) -> T fa
 fn fill(options: Options, scratch: Path) -> Set<Text> {
   from = options.from else return Set()
   copied = prepared.copy_into(scratch, from.path())
+
+  // A service that was still starting could be counted as idle.
+  if options.ready is :file(sign) and copied.paths.has(sign.name) {
+    path = "{from.text().trim_suffix("/")}/{sign}"
+    fail prepared.Unusable {
+      problem: "\"{path}\": it's the --ready file, so the service would look ready before it had started",
+    }
+  }
+
   set_folder_modes(scratch, copied.folder_modes)
   copied.paths
 }

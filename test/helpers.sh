@@ -32,6 +32,17 @@ card() {
   expect_nothing_left
 }
 
+# From here on, permissions hold for the tester and its commands even if this script is run by root.
+obey_permissions() {
+  [ "$(id -u)" = 0 ] || return 0
+  export UNBOUND_PROGRAM="$PROGRAM"
+  rights=-dac_override,-dac_read_search,-fsetid
+  PROGRAM=$PWD/bound-program
+  printf '#!/bin/sh\nexec setpriv --bounding-set=%s --inh-caps=%s "$UNBOUND_PROGRAM" "$@"\n' \
+    "$rights" "$rights" > "$PROGRAM"
+  chmod +x "$PROGRAM"
+}
+
 expect_line() { grep -qE -- "$2" "$1" || fail "expected a line like '$2' in $1"; }
 expect_no_line() { ! grep -qE -- "$2" "$1" || fail "expected no line like '$2' in $1"; }
 
