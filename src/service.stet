@@ -55,8 +55,11 @@ pub fn with_service<T: Owned, E>(options: Options, use: fn(edit Service) -> T fa
 
   if options.from is some(from) { prepared.check_is_apart(from.path()) }
   io.with_temp_folder(scratch => {
-    copied = fill(options, scratch)
-    var service = launch(options, scratch, copied)
+    var service = launch(options, scratch, fill(options, scratch)) catch e {
+      make_removable(scratch)
+      fail e
+    }
+
     outcome = use(edit service) catch e {
       service.sweep()
       fail e
@@ -115,15 +118,17 @@ fn Service.sweep(edit self) {
   _ = @job.sweep()
   @stop_work()
   job.kill_strays()
-  _ = tasks.uncanceled(forever, () => @open_up())  // This makes the folder removable.
+  make_removable(@scratch)
 }
+
+fn make_removable(scratch: Path) { _ = tasks.uncanceled(forever, () => open_up(scratch)) }
 
 // Everything in the scratch folder, and the links among that which lead to something in it.
 pub data Files { paths: List<Text> = [], links: List<Link> = [] }
 
 // The folders keep their permissions, so that the author's commands see what the service left.
 pub fn Service.files(self) -> Files {
-  opened = @open_up()
+  opened = open_up(@scratch)
   links = opened.link_paths.filter_map(path => @link_at(path))
   set_folder_modes(@scratch, opened.old_modes)
   Files { paths: opened.paths, links }
@@ -140,17 +145,17 @@ const owner_rights = 0o700
 
 // A folder that the service made private or read-only could otherwise be neither searched nor
 // removed.
-fn Service.open_up(self) -> Opened {
+fn open_up(scratch: Path) -> Opened {
   var opened = Opened {}
-  top = file_details.metadata(@scratch, follow: true) else return opened
+  top = file_details.metadata(scratch, follow: true) else return opened
   if (top.mode & owner_rights) != owner_rights {
-    file_details.chmod(@scratch, top.mode | owner_rights)
+    file_details.chmod(scratch, top.mode | owner_rights)
     opened.old_modes[""] = top.mode
   }
 
   // Unlike io.walk, this keeps the folders above open, which is much quicker in a deep tree.
   var latest_folder = top
-  file_trees.walk_to_edit(@scratch, entry => {
+  file_trees.walk_to_edit(scratch, entry => {
     path = system.decode_file_name(entry.relative_path)
     if entry.event is :failed(reason) {
       // A work command that's still running may remove or replace a folder as it's being entered.
