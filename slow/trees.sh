@@ -38,3 +38,13 @@ for number in range(3000):
     open(f"{number}.blob", "w"), open(f"{number}.tmp", "w")
     os.symlink(f"{number}.blob", f"{number}.db")' --keep '*.db'
 expect_line out 'left 3,?000 stray files: 0.tmp, 1.tmp, '
+
+# A prepared folder may be as deep, and none of it is litter.
+python3 -c '
+import os
+for name in ["prepared"] + ["in"] * 3000:
+    os.mkdir(name)
+    os.chdir(name)
+open("table", "w")'
+in_time 'os.mkdir("in/junk")' --from prepared
+expect_line out 'left 1 stray file: in/junk$'

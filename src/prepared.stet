@@ -3,9 +3,13 @@ import file_details
 import file_trees
 import io
 import system
+import tasks
+import unix
 
 // Why the prepared folder can't be used. It names the path at fault.
 pub data Unusable { problem: Text }
+
+pub fn Unusable.at(path: Str, why: Str) -> Unusable { Unusable { problem: "\"{path}\": {why}" } }
 
 // The paths that were copied, and the modes that the folders among them have yet to be given.
 pub data Copied { paths: Set<Text> = Set(), folder_modes: Map<Text, Int> = Map() }
@@ -17,39 +21,49 @@ pub fn check_is_apart(from: Path) {
   // io.is_within would need the right to edit the prepared folder.
   top = io.real_path(from)
   if top == "/" or "{io.real_path(io.temp_folder())}/".starts_with("{top}/") {
-    fail Unusable {
-      problem: "\"{name}\": the scratch folders would be made in it. Set TMPDIR to a folder outside it",
-    }
+    fail Unusable.at(name, "the scratch folders would be made in it. Set TMPDIR to one outside it")
   }
 }
 
 pub fn copy_into(scratch: Path, from: Path) -> Copied {
-  target = io.Folder.open_to_edit(scratch)
-  copy_tree(io.Folder.open_to_read(from), target) catch io.Error(failure) {
+  copied = copy_tree(io.Folder.open_to_read(from), scratch) catch io.Error(failure) {
     fail Unusable { problem: "{failure}" }
   }
+
+  // Otherwise a service that syncs its data would be timed on writing out the copy.
+  io.sync_tree(scratch)
+  copied
 }
 
-fn copy_tree(source: io.Folder, target: io.Folder) -> Copied {
+fn copy_tree(source: io.Folder, scratch: Path) -> Copied {
   var copied = Copied {}
+
+  // The folder that's being filled stays open, which is much quicker in a deep tree.
+  var folder = open_below(scratch, ""), folder_path = ""
   file_trees.walk_in(source, entry => {
     path = system.decode_file_name(entry.relative_path)
+    if not tasks.yield_now() { fail source.error(path, :canceled) }
     if entry.event is :failed(reason) { fail source.error(path, reason) }
     if entry.event is not :found(_) or path.is_empty() { return :enter }
 
-    original = file_details.metadata_in(source, path) else fail source.error(path, :missing)
-    match original.kind {
-      :folder => {
-        target.make_folders(path, durable: false)
-        copied.folder_modes[path] = original.mode
-      }
-      :file => copy_file(source.open(path), target.create_new(path, replacing: none), original.mode)
-      else => {
-        kind = original.kind.name.replace("_", " ")
-        fail Unusable {
-          problem: "\"{source.name_of(path)}\": it's a {kind}, and not a folder or a regular file",
-        }
-      }
+    name = system.decode_file_name(entry.name)
+    parent = path.trim_suffix(name).trim_suffix("/")
+    if parent != folder_path {
+      folder = open_below(scratch, parent)
+      folder_path = copy parent
+    }
+
+    (original, contents) = look_at(entry, source.name_of(path))
+    if contents is some(file) {
+      copy_file(file, original, folder.create_new(name, replacing: none))
+    } else if original.kind is :folder {
+      folder.make_folders(name, durable: false)
+      folder = folder.subfolder(name)
+      folder_path = path
+      copied.folder_modes[path] = original.mode
+    } else {
+      kind = original.kind.name.replace("_", " ")
+      fail Unusable.at(source.name_of(path), "it's a {kind}, and not a folder or a regular file")
     }
 
     copied.paths.add(path)
@@ -59,10 +73,46 @@ fn copy_tree(source: io.Folder, target: io.Folder) -> Copied {
   copied
 }
 
-fn copy_file(source: io.File, take target: io.File, mode: Int) {
-  source.read_with(chunk => target.add(chunk))
+fn open_below(scratch: Path, path: Str) -> io.Folder {
+  top = io.Folder.open_to_edit(scratch)
+  if path.is_empty() { top } else { top.subfolder(path) }
+}
+
+// Opens the entry too, if it's a regular file. The walk's own failures leave out the prepared
+// folder's name, so these get `full_name`.
+fn look_at(entry: file_trees.WalkEntry, full_name: Str) -> (unix.Metadata, io.File?) {
+  {
+    metadata = file_trees.metadata_of(entry) else fail file_trees.error_at(entry, :missing)
+    if metadata.kind is not :file { return (metadata, none) }
+    file = file_trees.open_entry(entry) else fail file_trees.error_at(entry, :missing)
+    (metadata, some(io.File.of(file.into_handle(), full_name)))
+  } catch failure {
+    fail io.Error { path: full_name, reason: failure.reason }
+  }
+}
+
+fn copy_file(source: io.File, original: unix.Metadata, take target: io.File) {
+  // A database's file may be mostly holes, and far larger than the disk.
+  has_holes = original.blocks < original.size / 512
+  var at = 0
+  source.read_with(chunk => {
+    if not tasks.yield_now() { fail source.error(:canceled) }
+    if not (has_holes and is_all_zeros(chunk)) { target.write_at(at, chunk) }
+    at += chunk.size
+  })
+
+  if has_holes { target.resize(at) }
 
   // This comes last, since a write clears a set-user-ID bit.
-  file_details.set_metadata(target, mode: mode)
+  file_details.set_metadata(target, mode: original.mode)
   target.close()
+}
+
+// Comparing the bytes with their neighbors all at once is several times quicker than a loop.
+fn is_all_zeros(bytes: [u8]) -> Bool {
+  bytes.is_empty() or (bytes[0] == 0 and bytes[1..] == bytes[..bytes.size - 1])
+}
+
+test "only zeros are left out as a hole" (bits: List<Bool>) {
+  expect is_all_zeros(bits.map(bit => if bit { u8(1) } else { u8(0) })) == not bits.has(true)
 }

@@ -77,10 +77,10 @@ fn fill(options: Options, scratch: Path) -> Set<Text> {
 
   // A service that was still starting could be counted as idle.
   if options.ready is :file(sign) and copied.paths.has(sign.name) {
-    path = "{from.text().trim_suffix("/")}/{sign}"
-    fail prepared.Unusable {
-      problem: "\"{path}\": it's the --ready file, so the service would look ready before it had started",
-    }
+    fail prepared.Unusable.at(
+      "{from.text().trim_suffix("/")}/{sign}",
+      "it's the --ready file, so the service would look ready before it had started",
+    )
   }
 
   set_folder_modes(scratch, copied.folder_modes)
