@@ -26,6 +26,9 @@ pub fn check_is_apart(from: Path) {
 }
 
 pub fn copy_into(scratch: Path, from: Path) -> Copied {
+  // No change can be made through a folder that was opened to read.
+  claim before io.Folder.open_to_edit(opened) { identical(opened, scratch) }
+
   copied = copy_tree(io.Folder.open_to_read(from), scratch) catch io.Error(failure) {
     fail Unusable { problem: "{failure}" }
   }

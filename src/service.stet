@@ -32,6 +32,7 @@ pub type Service {
   worker: Worker? = none,
 }
   claim every method { identical(@options, old @options) }
+  claim every method { identical(@copied, old @copied) }
 
   // A service that has been ready never looks as if it were starting again.
   claim every method {
@@ -53,6 +54,17 @@ type Worker { job: Job, look_before: Look, sockets_before: Sockets }
 pub fn with_service<T: Owned, E>(options: Options, use: fn(edit Service) -> T fails E) -> T {
   claim after launch(_, _, _) returned _ { Service.sweep called }
 
+  // The service is launched once, and only when its own folder has been filled.
+  claim launch.calls.size <= 1
+  claim before launch(_, folder, copied) {
+    last fill(given, filled) returned paths
+      and identical(given, options)
+      and identical(filled, folder)
+      and identical(paths, copied)
+  }
+
+  claim before io.with_temp_folder(_) { options.from is none or prepared.check_is_apart returned _ }
+
   if options.from is some(from) { prepared.check_is_apart(from.path()) }
   io.with_temp_folder(scratch => {
     var service = launch(options, scratch, fill(options, scratch)) catch e {
@@ -72,6 +84,17 @@ pub fn with_service<T: Owned, E>(options: Options, use: fn(edit Service) -> T fa
 
 // Copies in the prepared folder, if there is one, and returns the paths that came from it.
 fn fill(options: Options, scratch: Path) -> Set<Text> {
+  claim if options.from is none { succeeds and result.is_empty() }
+  claim if succeeds and options.from is some(folder) {
+    last prepared.copy_into(target, source) returned made
+      and identical(target, scratch)
+      and identical(source, folder.path())
+      and identical(result, made.paths)
+  }
+
+  // A file that the tester put there is never taken for the service's sign of being ready.
+  claim if succeeds and options.ready is :file(path) { not result.has(path.name) }
+
   from = options.from else return Set()
   copied = prepared.copy_into(scratch, from.path())
 
@@ -89,6 +112,7 @@ fn fill(options: Options, scratch: Path) -> Set<Text> {
 
 fn launch(options: Options, scratch: Path, take copied: Set<Text>) -> Service {
   claim if succeeds { identical(result.options, options) }
+  claim if succeeds { identical(result.copied, old copied) }
   claim if succeeds { not result.was_ready and not result.has_had_work() }
 
   // The author means ./service from where the tester was run, and not from the scratch folder.
