@@ -36,8 +36,9 @@ every phase got an A, and 3 if one is untested. It's 2 if the test couldn't be r
 
 ## Describing a service
 
-The service comes after `--`, and has to stay in the foreground. Each trial starts it in an empty
-folder, which is also its `$SCRATCH` and `$TMPDIR`, so give it absolute paths as arguments.
+The service comes after `--`, and has to stay in the foreground. Each trial starts it in a new
+folder, which is also its `$SCRATCH` and `$TMPDIR`, so give it absolute paths as arguments. That's
+empty unless you give `--from`.
 The signal goes to its main process alone, as with `docker stop`, so it has to tell its own children.
 
 | Option | Meaning |
@@ -45,6 +46,7 @@ The signal goes to its main process alone, as with `docker stop`, so it has to t
 | `--ready output:TEXT` | It's ready once it has printed TEXT. Its output is a pipe, so it has to flush. |
 | `--ready file:PATH` | It's ready once PATH exists in its folder. |
 | `--ready port:NUMBER` | It's ready once one of its processes listens on that TCP port. |
+| `--from FOLDER` | A prepared folder, whose contents are copied into the service's before every run. |
 | `--work COMMAND` | A shell command that makes work. It runs in your folder, with the service's in `$SCRATCH`. If one request is over in a moment, make it a loop, as shown below. |
 | `--work-wait TIME` | How long the work command has to end once the service is gone. It's 2s by default, and may be `0s`. |
 | `--check COMMAND` | A shell command that succeeds if the service left its data sound. |
@@ -53,6 +55,32 @@ The signal goes to its main process alone, as with `docker stop`, so it has to t
 | `--trial PHASE:DELAY[:GAP]` | Run just this trial: signal DELAY into the phase, and again after GAP. You can repeat it. |
 
 `--help` has the rest: the signal (SIGTERM), the grace period (5s), the number of rounds and the waits.
+
+## A prepared folder
+
+If the service won't start in an empty folder, don't wrap it in a script that copies its data in, or
+the startup trials will signal that script. Give the tester the data instead:
+
+    out/report-card --from prepared --ready port:5432 -- /usr/local/bin/my-database
+
+Before every launch, counted or not, the tester copies all that's in `prepared` into the new scratch
+folder, including hidden files and empty folders, each with its permissions. Owners and times aren't
+copied, and the scratch folder itself stays private. A relative path starts from your folder, and the
+tester never changes the original.
+
+The copy is written out to disk before the launch, so it's no part of the startup time, a trial's
+delay or `--patience`.
+
+A path that was copied isn't a stray file, even if the service changed it, and removing it is no
+fault, so use `--check` to judge what became of it. Anything new is a stray file as usual, even inside
+a copied folder, unless `--keep` spares it.
+
+The tester names the path at fault, and stops with code 2 and no report, if the folder:
+
+- is missing, isn't a folder, or is partly unreadable;
+- holds anything but folders and regular files, such as a link or a socket;
+- holds the file that `--ready file:` names, which would make a starting service look ready; or
+- is or holds the place where scratch folders are made, which is your `$TMPDIR`, or else /tmp.
 
 ## The work
 
@@ -221,9 +249,19 @@ trees of files, is run by hand.
 
 **Lasting data**
 - Proved: a path that `--keep` names or matches, and anything below it, is never called litter. All
-  the rest that was listed is, but for the folders above lasting data, and what a `--keep` was found
-  to lead to through links.
+  the rest that was listed is, but for what was copied in, the folders above lasting data, and what
+  a `--keep` was found to lead to through links.
 - Only tested: what a pattern matches, where a link leads, and that those folders are spared.
+
+**The prepared folder**
+- Proved: with `--from`, each run launches the service at most once, and only after the copy into
+  that run's folder has succeeded.
+- Proved: a path that the copy listed is never called litter in that run, and the service isn't
+  launched if its `--ready` file is on that list.
+- Only tested: that the copy and its list are complete and exact, that the copying takes none of the
+  service's time, and which folders are refused.
+- Only tested: that the prepared folder is left unchanged. What's proved is that the copying opens
+  no folder for editing but the scratch folder.
 
 **Strangers**
 - Proved: the tester signals a process that it found in /proc only by its number and start time
