@@ -203,89 +203,94 @@ Java ignores `$TMPDIR`, and puts its temporary files there.
 
 ## What's proved, and what's only tested
 
-The proofs are about the tester's own code, and trust what Linux tells it. The scripts in test/ run
-it on real processes, and need Python, curl and util-linux. slow/trees.sh, which tries very large
-trees of files, is run by hand.
+The proofs are about what the tester decides from what it has seen, and the order of its steps. For
+every rule below, these parts are only tested:
+
+- reading your options, running your commands, and sending the right signal at the right time;
+- reading from Linux whether a process is still running, how it ended and how long it took; and
+- printing the grades, counts and faults in the report. The exit code doesn't depend on that.
+
+The scripts in test/ run the tester on real processes, and need Python, curl and util-linux.
+slow/trees.sh, which tries very large trees of files, is run by hand.
 
 **Grades**
 - Proved: a trial's grade is that of its worst fault. It's never an A if a stray file, a lock or a
-  survivor was found, or if the exit was slow, hung or had a bad status. What the searches for those
-  find is what's graded, and a service that had to be killed gets an F.
-- Proved: each round plans every phase with one signal and with two. Each trial goes on the card
-  once, as a hit or as untested. A hit is kept whichever attempt made it, and isn't tried again.
-- Proved: a phase's grade is that of its worst trial with evidence of that phase, and it has no
-  grade without one. The exit code isn't 0 if any counted trial got less than an A, or if a phase
-  was only ever missed.
+  survivor was found, or if the exit was slow or had a bad status. A service that had to be killed
+  gets an F.
+- Proved: every phase is planned with one signal and with two, as many times as there are rounds.
+  Each trial is recorded once, as counted or as untested. An attempt that counts is never dropped or
+  tried again.
+- Proved: a phase's grade is that of its worst counted trial, and it has no grade without one. The
+  exit code isn't 0 if any counted trial got less than an A, or if a phase was only ever missed.
 - Proved: if the service had to be killed in any run, the exit code isn't 0. If an uncounted run
-  failed, by the rule above, the exit code isn't 0 either, and any report's overall grade is an F.
-- Proved: a trial with failed attempts has just one of them on the card, with that attempt's delay.
-  No uncounted failure is on the card unless a run failed.
-- Only tested: that it's the first such attempt, and telling whether the service had already ended
-  when it was signaled.
-- Only tested: finding the files, locks and survivors, timing the exit, telling whether the service
-  had a handler, that second signals arrive separately, and the wording of the report and its table.
+  failed, as "Grades" above describes, the exit code isn't 0 either, and the overall grade is an F.
+- Proved: if any of a trial's uncounted attempts failed, just one of those is recorded, with its own
+  delay. No such failure is recorded unless a run failed.
+- Only tested: that it's the first such attempt, finding the files, locks and survivors, telling
+  whether the service had a handler, and that a second signal arrives separately from the first.
 
 **The work and the data**
 - Proved: a trial whose work was dropped never gets an A, and one whose check didn't pass gets an F.
   Either way, the exit code isn't 0.
 - Proved: work is called finished or dropped only if its command was seen running after the signal
-  was sent, and was then seen to have ended before the tester cleared it away. It's finished just if
-  its status was 0.
+  was sent, and was then seen to end without being killed by the tester. It's finished if its status
+  was 0, and otherwise dropped.
 - Proved: with `--check`, every counted trial is checked, once. The service's survivors are killed
   and its files are listed before the wait for the work, and the check comes after that.
-- Only tested: how long the two waits are, the check's folder and variables, that an uncounted run
-  has neither, and the totals on the `Work:` line.
+- Only tested: how long the work and the check are waited for, the check's folder and variables, and
+  that an uncounted run has no wait for the work and no check.
 
 **Evidence**
-- Proved: a counted trial's first signal is sent only after the service was paused and what was then
-  seen of it was evidence of the phase. A running work command is never evidence by itself.
-- Proved: a pause counts only once every thread that was listed for the main process has stopped or
+- Proved: a counted trial's first signal is sent only while the service's main process is paused,
+  and only with evidence of the phase. A running work command is never evidence by itself. The
+  evidence is read during the pause, except for the load, which is measured just before it.
+- Proved: the main process is taken to be paused only once all its listed threads have stopped or
   exited.
 - Proved: a service that was ever seen to be ready isn't counted as starting, even if its sign has
-  gone since. One that has been given work isn't counted as idle, nor one that hasn't as busy.
+  gone since. It's counted as idle only before it's given work, and as busy only after.
 - Only tested: listing the threads, reading the output, files and sockets, and measuring the load.
   The tester looks every few milliseconds, so a file or a port that comes and goes between two looks
   isn't seen.
 
 **Lasting data**
-- Proved: a path that `--keep` names or matches, and anything below it, is never called litter. All
-  the rest that was listed is, but for what was copied in, the folders above lasting data, and what
-  a `--keep` was found to lead to through links.
-- Only tested: what a pattern matches, where a link leads, and that those folders are spared.
+- Proved: a path that `--keep` names or matches, and anything below it, is never called a stray file.
+- Proved: every other path that was found is called one, unless it came from the prepared folder, is
+  a folder above lasting data, or is reached from a `--keep` through links.
+- Only tested: what a pattern matches, where a link leads, and that the folders above lasting data
+  are spared.
 
 **The prepared folder**
 - Proved: with `--from`, each run launches the service at most once, and only after the copy into
   that run's folder has succeeded.
-- Proved: a path that the copy listed is never called litter in that run, and the service isn't
-  launched if its `--ready` file is on that list.
-- Only tested: that the copy and its list are complete and exact, that the copying takes none of the
-  service's time, and which folders are refused.
-- Only tested: that the prepared folder is left unchanged. What's proved is that the copying opens
-  no folder for editing but the scratch folder.
+- Proved: a path that was recorded as copied is never called a stray file in that run, and the
+  service isn't launched if its `--ready` file is one of those paths.
+- Only tested: that each run's folder is new, that the copy and its record are complete and exact,
+  that the copying takes none of the service's time, and which folders are refused.
+- Only tested: that the tester leaves the prepared folder unchanged.
 
-**Strangers**
-- Proved: the tester signals a process that it found in /proc only by its number and start time
-  together, and only if it's a command's main process or on its list of descendants. A successor to
-  the main process's number is never taken for it.
-- Only tested: that no stranger gets on that list, against a model that reuses numbers in mid-scan,
-  and with real strangers that take the service's numbers. That script is skipped on a machine with
-  over 131,072 process numbers, or if other programs keep taking the ones that it wants.
-- As a last resort, the tester has Stet's runtime kill a command's process group and any orphans
-  that the tester adopted. Whom that reaches is only tested.
+**Strangers.** The tester must never signal a process that your commands didn't start.
+- Proved: it signals a process that it found in /proc only if that's a command's main process or is
+  on its list of descendants. It names the process by its number and its start time together, so a
+  later one with the same number isn't taken for it.
+- Only tested: that no stranger gets on that list. The test with real strangers is skipped on a
+  machine with over 131,072 process numbers, or if other programs keep taking the ones that it wants.
+- Only tested: that no stranger is reached by the last resort, which is to kill a command's whole
+  process group and any orphans that the tester has adopted.
 
-**Clearing up**
-- Proved: once the service is launched, its run ends with a sweep, even after an error or an
-  interruption. A sweep succeeds only if it covered the work command too, and its last scan found
-  none of their processes running. A check that was started always gets a sweep of its own.
-- Proved: every run, counted or not, goes through the wait for the service's children, unless there's
-  an error or an interruption.
-- Only tested: how long that wait is, and that nothing is really left after the sweep, even when the
-  tester is interrupted or killed.
-- There's one known gap. If the service sends SIGKILL to its own parent, and the tester already had
-  a child when it started, then a process that the service has only just started can escape.
+**Clearing up.** Nothing that a trial started should outlive the tester.
+- Proved: once the service is launched, its run ends with killing what's left of it and of the work
+  command, even after an error or an interruption. That succeeds only if a last look finds none of
+  their processes running. A check that was started is cleared away likewise.
+- Proved: every run, counted or not, waits for the service's children, unless there's an error or an
+  interruption.
+- Only tested: how long that wait is, that nothing is really left afterward, and what happens if the
+  tester itself is killed.
+- There's one known gap, if the tester already had a child when it started, as after a shell's
+  `exec`. If the service then sends SIGKILL to its own parent, its processes can be left running and
+  go unreported, even ones that it started seconds before.
 
 **Repeating a failure**
 - Proved: for each failure, counted or not, the printed report has the command that's built from its
-  trial, with its second signal, and from the run's own options.
-- Only tested: that the command spells those out properly, on generated settings, that a shell that
-  runs it repeats the failure, and that the first run is given the first trial's.
+  trial, with its second signal, and from your options.
+- Only tested: that the command spells those out properly, that running it in a shell repeats the
+  failure, and that a failure in the first run gets the first trial's command.
