@@ -72,3 +72,93 @@ Each of these follows README.md or NOTES.md, and was seen. Those that NOTES.md c
 One message could do harm too. With `--from`, a service that exits in its first run gets "it starts in
 a copy of the prepared folder, so give it absolute paths". An author who follows that for the data's
 path points the service at the original.
+
+## 2027-01-07, at 794a4da
+
+This one looked where the last didn't. Tried on the built program, as root only:
+- What the pause does to a service: threaded Python and C ones, event loops, and up to 4,000 threads.
+- Go and Java servers, 1,000 children, 4,000 sockets, a crowded processor, and just 64 descriptors.
+- What the commands inherit, odd statuses and fatal signals, core dumps, and killing the tester's group.
+- Odd links, devices, far-off file times, `.git` and `.env` in a prepared folder, odd spellings of
+  `--from` and `$TMPDIR`, options given twice, and repeat commands with odd times.
+- Which moments the trials really reach, and a service that hides its descriptors.
+
+### Bugs
+
+**1. A threaded service that stops properly gets an F for hanging.**
+
+    cat > pool.py <<'END'
+    import signal, threading
+    stop = threading.Event()
+    signal.signal(signal.SIGTERM, lambda *_: stop.set())
+    for _ in range(4): threading.Thread(target=stop.wait).start()
+    print("ready", flush=True)
+    stop.wait()
+    END
+    report-card --ready output:ready -- python3 "$PWD/pool.py"
+
+Idle should be an A. Sent a plain SIGTERM, as by `docker stop`, this exited promptly with status 0 in
+100 tries of 100. The tester gave idle an F in seven tests of seven, each with one to three trials of
+"was still running after 5s, and had to be killed". One worker thread is enough, and a C service whose
+main thread sleeps until its handler sets a flag got an F too. Sending SIGSTOP, SIGTERM and SIGCONT by
+hand hung it in 72 tries of 100. The pause is settled, but its only stated limit is that a service has
+to retry after EINTR, which this one does. Nothing tells the author that the hang comes from the test.
+
+**2. A service with nothing to do passes the busy phase, on load that the tester gave it.**
+
+    cat > tick.c <<'END'
+    #include <signal.h>
+    #include <sys/epoll.h>
+    #include <time.h>
+    #include <unistd.h>
+    static void stop(int number) { _exit(0); }
+    int main(void) {
+      struct epoll_event event;
+      int poller = epoll_create1(0);
+      signal(SIGTERM, stop);
+      usleep(200000);
+      write(1, "ready\n", 6);
+      for (;;) {
+        epoll_wait(poller, &event, 1, 1000);
+        for (clock_t start = clock(); clock() - start < 5000;) {}  // 5 ms of housekeeping
+      }
+    }
+    END
+    gcc -o tick tick.c
+    report-card --ready output:ready --work 'sleep 2' -- ./tick
+
+Busy should be untested, with exit code 3, by SPEC.md and rule 2. The work command never reaches the
+service, which uses 0.5% of a core when it's left alone, and waits again after EINTR as README.md asks.
+In three tests of three, busy got an A with 6 of 6, for "was computing while the work command ran".
+The report said "Work: 6 finished", and the exit code was 0. With 2 ms of housekeeping, busy was
+untested. Unlike the service in the last review's gap, this one never gets busy by itself.
+
+**3. A `--keep` that matches 50,000 links adds 80 s to a trial.** This one is minor.
+
+    cat > links.py <<'END'
+    import os, time
+    os.makedirs("data/blobs"); os.mkdir("data/names")
+    for n in range(50000):
+        open(f"data/blobs/{n}", "w").close(); os.symlink(f"../blobs/{n}", f"data/names/{n}")
+    print("ready", flush=True); time.sleep(600)
+    END
+    report-card --trial idle:0s --keep 'data/names/*' --ready output:ready -- python3 "$PWD/links.py"
+
+It should take about as long as with `--keep data`, which is 9 s. It took 89 s for that one trial, and
+16 s with 20,000 links. The grade was right.
+
+### Gaps, for the owner to decide
+
+Each of these was seen, and none is ruled out by README.md or NOTES.md.
+
+- **Only the first 50 ms of a job are tried by default.** A service whose one-second job left its
+  ledger half written from 100 ms on got `Overall: A`, with a `--check` that catches that.
+  `--trial busy:150ms` gave an F. Neither README.md nor the report says where the busy moments fall.
+- **A slow first run can leave most of the startup untried.** A service that took 8 s more in its first
+  run, as one that compiles itself does, and 300 ms later, got an A with 6 of 6 after 18 retries.
+  Without the slow run it got a C, for a file that it leaves from 50 ms on. The test also took 56 s.
+- **A second `--check` silently replaces the first.** `--check false --check true` got an A, though
+  `--keep` and `--trial` add up when they're repeated.
+- **`--ready port:` never sees a service that hides its descriptors.** NOTES.md gives that gap only for
+  locks. With root's overrides dropped, a listening service that had turned off `PR_SET_DUMPABLE` got
+  code 2 and "the service didn't show port:8125".
