@@ -34,6 +34,19 @@ card 3 --trial busy:0s --patience 1s --ready output:ready --work 'sleep 600' -- 
   sh -c 'echo ready; while :; do :; done'
 expect_line out '^busy +untested'
 
+# Nor does an event loop's housekeeping, which takes under 1% of a core unless something wakes it.
+card 3 --trial busy:0s --ready output:ready --work 'sleep 0.8' -- python3 -c '
+import ctypes, os, signal, time
+libc = ctypes.CDLL(None)
+poller, event = libc.epoll_create1(0), ctypes.create_string_buffer(16)
+signal.signal(signal.SIGTERM, lambda *_: os._exit(0))
+print("ready", flush=True)
+while True:
+    libc.epoll_wait(poller, event, 1, 1000)
+    start = time.process_time()
+    while time.process_time() - start < 0.008: pass'
+expect_line out '^busy +untested +0 of 1 '
+
 # The work command's own load isn't the service's.
 card 3 --trial busy:0s --patience 1s --ready output:ready --work 'while :; do :; done' -- \
   sh -c 'echo ready; exec sleep 600'
