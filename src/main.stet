@@ -129,6 +129,9 @@ fn run(options: Options) -> u8 {
 
   claim before service.launch(given, _, _) { identical(given, options) }
 
+  // The service is sent nothing that a supervisor wouldn't send it.
+  claim before Family.signal_founder(_, sent) { sent is :term | :int | :hup | :quit | :kill }
+
   // Each failure is printed with the command for its own trial, second signal and all.
   claim if succeeds {
     last run_trials returned card
