@@ -7,7 +7,6 @@
   stops with code 2.
 
 The owner has settled these, and README.md gives their limits:
-- The pause stays. A service has to retry an interrupted call.
 - An open connection is enough to count as busy.
 - Only the scratch folder is searched for stray files.
 - The signal goes to the service's main process alone.
@@ -32,6 +31,8 @@ The owner has settled these, and README.md gives their limits:
 9. With `--check`, no counted trial goes unchecked.
 10. With `--from`, every run gets a fresh copy of its own, and the tester never changes my prepared
     folder.
+11. My service is never failed for a hang that the tester caused, nor counted as ready or busy on
+    evidence that the tester caused.
 
 ## Other rules
 - The first run times the startup, and the startup trials are spread over that time. If the service
@@ -39,7 +40,8 @@ The owner has settled these, and README.md gives their limits:
 - If SIGTERM is to be sent and the tester was started with it ignored, it stops with code 2.
 - A signal that all the service's threads are blocking counts as handled. If SIGCHLD is blocked too,
   as it is for an instant around a new thread or process, that's so only if the service then sleeps
-  or computes for 50 ms before it dies. A second signal waits until that's known.
+  or computes for 50 ms before it dies. A second signal waits until that's known. A thread that's
+  asleep in `sigwait` counts as blocking the signal, whichever ones it's waiting for.
 - An uncounted run is sent the signal once, even if its trial has a second, and is given its grace
   period before it's killed. Its children get their `--linger`.
 - A main process has ended once Linux has finished with it. One that's still on its way out when the
@@ -54,15 +56,15 @@ The owner has settled these, and README.md gives their limits:
 - Without `--work`, the busy phase is untested.
 - A child that nobody waits for adds to the load only while it's seen, in steps of 10 ms. So a
   service that runs a stream of shorter ones can count as idle.
-- Only the main process is paused, so a child may finish its work in the instant between the
-  evidence and the signal, and a child's very short requests may never be caught at all.
-- Without a busy file, the service is paused briefly many times until it's caught at work.
+- Without a busy file, the work command is paused briefly many times until the service is caught at
+  work. A loop that starts a new process for each request may never be caught, if those last only a
+  millisecond or so.
 - Children get `--linger` (500ms) to exit after the main process, and then count as survivors.
 - In an uncounted run, the work command is killed when the service's main process exits.
 - The waits for the work and the check each end with that command's own process. What it left in the
   background is killed then, and doesn't get the rest of the time.
 - The work command has outlasted the signal if its own process is there just after that's sent, while
-  the service is still paused. One that's on its way out at that instant has outlasted it.
+  it's still paused. One that's on its way out at that instant has outlasted it.
 - Stray files are listed once the service and its survivors are gone. A file that the work command
   has put in the scratch folder by then is litter like any other. If it changes a tree that's over
   about 64 folders deep while that's being listed, the tester may stop with code 2.

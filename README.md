@@ -148,10 +148,9 @@ before both, so what the two commands do afterward neither adds one nor hides on
 
 ## Evidence
 
-The tester pauses the service's main process with SIGSTOP, reads the evidence, sends the signal and
-lets it go on, so it can't slip into another phase in between. As after Ctrl-Z, calls such as
-`epoll_wait` then fail with EINTR, and the service has to try them again. One that takes that for
-an error can get a C, or an F if it ends before it's signaled.
+The service is never paused, and gets its signal just as it would from `kill`. The tester reads the
+evidence last of all and then signals at once, so the service has only an instant in which to move on
+to another phase.
 
 - **Startup:** it hasn't shown its sign of being ready.
 - **Idle:** it's ready, has been given no work, and has used at most 10% of a core over 200 ms.
@@ -160,7 +159,13 @@ an error can get a C, or an F if it ends before it's signaled.
 
 An open connection counts as busy even between requests, as an idle keep-alive one does. For a Unix
 socket, /proc doesn't name the peer, so anyone's newly accepted connection counts while the work
-command holds any Unix socket, as Python's asyncio does. Name a busy file if that matters.
+command holds any Unix socket, as Python's asyncio does. A request of a few milliseconds is over
+before /proc can name its ends. So once the work command has been seen to call the service, it's
+enough that each holds a socket that it has only just opened. Name a busy file if any of that matters.
+
+The work command is paused with SIGSTOP while the tester looks for its connections and sends the
+signal. As after Ctrl-Z, its calls such as `epoll_wait` then fail with EINTR, and it has to try them
+again.
 
 A missed moment is tried up to three more times, earlier each time, and is then marked untested.
 
@@ -197,6 +202,7 @@ all, and the exit code is 2.
 The tester can't tell your handler from a runtime's own. Node, Go and Java each install one that just
 ends the process. Any handler counts, even one that lets a second signal kill the service in the
 middle of its work. So such a service is caught only if the work command or the check then fails.
+The same goes for one that's asleep in `sigwait`, since Linux doesn't say which signals it's waiting for.
 
 Stray files are looked for only in the service's folder, so one that it leaves in /tmp isn't found.
 Java ignores `$TMPDIR`, and puts its temporary files there.
@@ -241,14 +247,13 @@ slow/trees.sh, which tries very large trees of files, is run by hand.
   that an uncounted run has no wait for the work and no check.
 
 **Evidence**
-- Proved: a counted trial's first signal is sent only while the service's main process is paused,
-  and only with evidence of the phase. A running work command is never evidence by itself. The
-  evidence is read during the pause, except for the load, which is measured just before it.
-- Proved: the main process is taken to be paused only once all its listed threads have stopped or
-  exited.
+- Proved: a counted trial's first signal is sent only if the latest look had evidence of the phase. A
+  running work command is never evidence by itself. The load is measured just before that look.
+- Proved: the only signals that the tester aims at the service's main process are the stop signals
+  and SIGKILL. The only processes that it pauses are those on the work command's list.
 - Proved: a service that was ever seen to be ready isn't counted as starting, even if its sign has
   gone since. It's counted as idle only before it's given work, and as busy only after.
-- Only tested: listing the threads, reading the output, files and sockets, and measuring the load.
+- Only tested: reading the output, files and sockets, and measuring the load.
   The tester looks every few milliseconds, so a file or a port that comes and goes between two looks
   isn't seen.
 

@@ -6,15 +6,17 @@ pub type Defense = absent | deliberate | unclear
 
 const sigchld = 17
 
-// Takes the threads of a paused process. Blocking a signal is how a service takes it from sigwait
+// Takes the threads of a process. Blocking a signal is how a service takes it from sigwait
 // or signalfd, or puts it off until its work is done. But C libraries and shells also block it
 // while they start a thread or a process, and they always block SIGCHLD along with it.
 pub fn against(signal: Int, threads: [Stat]) -> Defense {
   running = threads.filter(thread => thread.state is not 'Z' | 'X')
   if running.any(thread => thread.catches(signal)) { return :deliberate }
 
-  // The kernel gives a signal to any thread that will take it.
-  if running.is_empty() or not running.all(thread => thread.blocks(signal)) { return :absent }
+  // The kernel gives a signal to any thread that will take it. It hides the block on those that a
+  // thread is waiting for in sigwait, and doesn't say which they are.
+  is_held_off = running.all(thread => thread.blocks(signal) or thread.is_in_sigwait)
+  if running.is_empty() or not is_held_off { return :absent }
   if running.any(thread => thread.blocks(sigchld)) { :unclear } else { :deliberate }
 }
 

@@ -27,6 +27,12 @@ test "a block is a defense only if every thread has it" {
   expect against(sigterm, []) == :absent
 }
 
+test "a thread in sigwait is taken to be blocking the signal, and the others still have to" {
+  waiting = [Stat { ..plain, is_in_sigwait: true }]
+  expect against(sigterm, waiting + blocking([term_bit])) == :deliberate
+  expect against(sigterm, waiting + blocking([0])) == :absent
+}
+
 test "a thread that has exited can't take a signal" {
   threads = blocking([term_bit]) + [Stat { ..plain, state: 'Z' }]
   expect against(sigterm, threads) == :deliberate

@@ -113,3 +113,21 @@ pub fn Family.kill(self) {
 
   for member in @members { _ = send(member.id, :kill) }
 }
+
+// Stops the members until `resume`.
+pub fn Family.pause(self) {
+  claim before ProcessControl.signal_exact(pid, started, _) {
+    @members.any(member => member.id == Identity { pid, started })
+  }
+
+  for member in @members { _ = send(member.id, :stop) }
+}
+
+// Children go first, since a parent such as sudo stops itself if it finds that its child has.
+pub fn Family.resume(self) {
+  claim before ProcessControl.signal_exact(pid, started, _) {
+    @members.any(member => member.id == Identity { pid, started })
+  }
+
+  for member in reverse @members { _ = send(member.id, :cont) }
+}

@@ -22,9 +22,19 @@ import ./trial
 claim never uses ProcessControl.signal except [ProcessControl.signal_exact]
 
 // No other code may signal a process, or adopt one that would later be killed as a stray.
-claim never uses ProcessControl.signal except [Family.signal_founder, Family.kill]
+claim never uses ProcessControl.signal except [
+  Family.signal_founder,
+  Family.kill,
+  Family.pause,
+  Family.resume,
+]
+
 claim never uses Exec.signal except [job.Job.sweep, job.kill_strays]
 claim never uses Exec.adopt_orphans except [job.adopt_strays]
+
+// Only the work command is ever paused.
+claim never uses Family.pause except [Service.pause_work, Service.follow_work]
+claim never uses Family.resume except [Service.resume_work, Service.follow_work]
 
 // Every command is started for a service, and is swept away with it or before it.
 claim never uses job.Job.start except [service.launch, Service.start_work, Service.check]

@@ -87,8 +87,7 @@ pub table StopSignal | kind: unix.SignalKind {
   quit               | :quit
 }
 
-// A sign that a service is ready. Each can be read without the service's help, so that it can be
-// read while the service is paused.
+// A sign that a service is ready. Each can be read without disturbing the service.
 pub type Sign = output(Text) | file(ScratchPath) | tcp_port(TcpPort)
 type TcpPort = Int where 1 <= it <= 65_535
 

@@ -17,7 +17,8 @@ pub data Stat {
   cpu_time: Duration = 0s,  // its own, and that of the children that it has waited for
   caught_signals: u64 = 0,  // a bit for each signal that has a handler
   ignored_signals: u64 = 0,
-  blocked_signals: u64 = 0,  // each thread has its own, and a process shows its first thread's
+  blocked_signals: u64 = 0,     // each thread has its own, and a process shows its first thread's
+  is_in_sigwait: Bool = false,  // only `threads_with_waits` reads this
 }
 
 // /proc counts time in these units on every processor that Stet builds for.
@@ -97,6 +98,14 @@ pub fn all() -> List<Stat> { numbers_in("/proc").filter_map(pid => stat(pid)) }
 
 pub fn threads(pid: Int) -> List<Stat> {
   numbers_in("/proc/{pid}/task").filter_map(thread => read_stat("/proc/{pid}/task/{thread}/stat"))
+}
+
+// Like `threads`, and also finds which of them are in sigwait.
+pub fn threads_with_waits(pid: Int) -> List<Stat> {
+  threads(pid).map(thread => {
+    wait = read_if_visible("/proc/{pid}/task/{thread.id.pid}/wchan")
+    Stat { ..thread, is_in_sigwait: wait is some(name) and name.contains("sigtimedwait") }
+  })
 }
 
 // Whether the process has been sent this signal and has yet to take it.

@@ -7,7 +7,7 @@ import io
 import system
 import tasks
 import unix
-import ./connections { Sockets }
+import ./connections { Tracker }
 import ./evidence { BusyFile, Load, Look, Meter, Work }
 import ./family { Family }
 import ./grading { CheckEnding, Dismissal, Exit, Phase, WorkEnding, WorkOutcome }
@@ -47,7 +47,7 @@ pub type Service {
 pub spec fn Service.has_had_work(self) -> Bool { @worker is not none }
 
 // The work command, and how the service was just before that started.
-type Worker { job: Job, look_before: Look, sockets_before: Sockets }
+type Worker { job: Job, look_before: Look, tracker: Tracker }
 
 // Launches the service and calls `use`. However that ends, the service's processes and its folder
 // are gone afterward.
@@ -255,16 +255,35 @@ pub fn Service.start_work(edit self, command: Str, look_before: Look) {
     @worker is some(worker) and worker.look_before == look_before
   }
 
-  sockets_before = connections.held_by(@job.family.members)
+  tracker = Tracker.new(@job.family.members)
   variables = [exec.Variable { name: "SCRATCH", value: @scratch_name }]
   job = Job.start(["/bin/sh", "-c", "--", command], none, variables)
-  @worker = Worker { job, look_before, sockets_before }
+  @worker = Worker { job, look_before, tracker }
 }
 
 pub fn Service.stop_work(edit self) {
   claim before Job.sweep(swept) { old @worker is some(worker) and identical(swept, worker.job) }
 
   if edit @worker is some(worker) { _ = worker.job.sweep() }
+}
+
+// Holds the work command still until `resume_work`, so that it can neither end nor hang up. The
+// service itself is never paused, since that would break some of its waits, and give the signal to
+// whichever of its threads woke first.
+pub fn Service.pause_work(self) {
+  claim before Family.pause(paused) {
+    @worker is some(worker) and identical(paused, worker.job.family)
+  }
+
+  if @worker is some(worker) { worker.job.family.pause() }
+}
+
+pub fn Service.resume_work(self) {
+  claim before Family.resume(resumed) {
+    @worker is some(worker) and identical(resumed, worker.job.family)
+  }
+
+  if @worker is some(worker) { worker.job.family.resume() }
 }
 
 // Whether the work command's own process is still running.
@@ -354,7 +373,7 @@ pub fn Service.has_been_ready(edit self) -> Bool {
 // Another program that listens on the same port doesn't count.
 fn Service.listens_on(edit self, port: Int) -> Bool {
   @job.family.refresh()
-  connections.listens_on(connections.held_by(@job.family.members), port)
+  connections.listens_on(@job.family.members, port)
 }
 
 // A look is also denied if a link on the way is removed just then, so a denial has to be repeated.
@@ -376,8 +395,15 @@ fn Service.has_file(self, path: ScratchPath) -> Bool {
   }
 }
 
-// Measures the load of all its processes. A paused process has none, so this isn't part of `look`.
-pub fn Service.measure_load(edit self) -> Load {
+// Does the slow part of a look ahead of it, and returns the load.
+pub fn Service.survey(edit self) -> Load {
+  load = @measure_load()
+  @follow_work()
+  load
+}
+
+// Measures the load of all its processes.
+fn Service.measure_load(edit self) -> Load {
   if not @has_been_ready() { return :unclear }
   @job.family.refresh()
   var cpu_time = 0s
@@ -389,6 +415,28 @@ pub fn Service.measure_load(edit self) -> Load {
   @meter.measure(@age(), cpu_time, is_runnable)
 }
 
+// Finds the work command's processes and connections.
+fn Service.follow_work(edit self) {
+  claim before Family.pause(paused) {
+    old @worker is some(worker) and paused.founder == worker.job.family.founder
+  }
+
+  edit worker = @worker else return
+  edit clients = worker.job.family
+  clients.refresh()
+  if @options.busy_file is not none or not connections.holds_any(clients.members) { return }
+
+  // Otherwise a quick request's socket would be gone before it could be identified.
+  needs_pause = not worker.tracker.has_called
+  if needs_pause { clients.pause() }
+  worker.tracker.identify(@job.family.members, clients.members)
+  if needs_pause { clients.resume() }
+
+  // A loop of requests may have moved on to another process.
+  clients.refresh()
+}
+
+// This is quick, so that what it sees is still true an instant later.
 pub fn Service.look(edit self, load: Load) -> Look {
   claim if succeeds {
     Service.has_been_ready called and result.has_been_ready == @was_ready
@@ -402,12 +450,12 @@ pub fn Service.look(edit self, load: Load) -> Look {
     @options.busy_file is some(path) and Service.has_file(_, path) returned true
   }
 
+  work = @look_at_work()
   busy_file: BusyFile = match @options.busy_file {
     none => :undeclared
     some(path) => if @has_file(path) { :present } else { :absent }
   }
 
-  work = @look_at_work()
   Look { has_been_ready: @has_been_ready(), load, busy_file, work }
 }
 
@@ -417,19 +465,13 @@ fn Service.look_at_work(edit self) -> Work? {
     old @worker is some(worker)
       and work.load_before == worker.look_before.load
       and work.busy_file_before == worker.look_before.busy_file
-      and (not work.is_connected or connections.is_serving returned true)
+      and (not work.is_connected or Tracker.is_serving returned true)
   }
 
   edit worker = @worker else return none
-  worker.job.family.refresh()
   _ = worker.job.read_output()  // If it has just ended, this says why.
-  client = connections.held_by(worker.job.family.members)
-  is_connected = not client.is_empty()
-    and connections.is_serving(
-      connections.held_by(@job.family.members),
-      client,
-      worker.sockets_before,
-    )
+  is_connected = @options.busy_file is none
+    and worker.tracker.is_serving(@job.family.members, worker.job.family.members)
   Work {
     is_running: not worker.job.family.living().is_empty(),
     is_connected,
@@ -438,39 +480,14 @@ fn Service.look_at_work(edit self) -> Work? {
   }
 }
 
-// The main process and its threads, as they were once they had stopped.
-pub data Paused { main: proc.Stat, threads: List<proc.Stat> }
+// The main process and its threads at one moment, which say how it would take a signal.
+pub data Stance { main: proc.Stat, threads: List<proc.Stat> }
 
-// Stops the main process until `resume`, and returns it once all its threads have stopped. Returns
-// none if it exits first, or is stuck in the kernel.
-pub fn Service.pause(edit self) -> Paused? {
-  claim before proc.threads(_) { Family.signal_founder(_, :stop) returned true }
-  claim Family.signal_founder.calls.size <= 1
-
-  // Every thread that /proc lists for the main process has stopped or exited.
-  claim if succeeds and result is some(paused) {
-    last proc.threads(pid) returned listed
-      and pid == paused.main.id.pid
-      and listed == paused.threads
-      and every thread in listed { thread.state is 'T' | 't' | 'Z' | 'X' }
-  }
-
-  deadline = Clock.monotonic() + @options.patience
-  if not @job.family.signal_founder(:stop) { return none }
-  while Clock.monotonic() < deadline {
-    main = try @job.family.living_founder()
-    threads = proc.threads(main.id.pid)
-    if threads.all(thread => thread.state is 'T' | 't' | 'Z' | 'X') {
-      return Paused { main: try @job.family.living_founder(), threads }
-    }
-
-    @wait(100us)
-  }
-
-  none
+// Returns none if the main process has exited.
+pub fn Service.stance(self) -> Stance? {
+  main = try @job.family.living_founder()
+  Stance { main, threads: proc.threads_with_waits(main.id.pid) }
 }
-
-pub fn Service.resume(self) { _ = @job.family.signal_founder(:cont) }
 
 // Sends the signal that tells it to stop, and returns whether it was still there to get it.
 pub fn Service.tell_to_stop(self) -> Bool { @job.family.signal_founder(@options.signal.kind) }

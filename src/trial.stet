@@ -8,7 +8,7 @@ import ./litter
 import ./options { Options }
 import ./plan { Trial }
 import ./proc
-import ./service { Paused, Service, poll_interval, with_service }
+import ./service { Service, Stance, poll_interval, with_service }
 
 type Outcome = hit(Hit) | miss(Miss, Dismissal)
 
@@ -131,7 +131,7 @@ fn attempt(edit service: Service, trial: Trial) -> Outcome {
 }
 
 // A signal that was sent in the right phase, and the service's state and age at the time.
-data Landing { evidence: Evidence, paused: Paused, age: Duration, is_work_running: Bool }
+data Landing { evidence: Evidence, stance: Stance, age: Duration, is_work_running: Bool }
 
 fn signal_at_moment(edit service: Service, trial: Trial) -> Landing {
   claim if succeeds { result.evidence.phase == trial.phase }
@@ -184,17 +184,17 @@ fn start_work(edit service: Service) {
 
 fn look_now(edit service: Service) -> Look {
   if not service.is_running() { fail MissReason.exited }
-  load = service.measure_load()
+  load = service.survey()
   service.look(load)
 }
 
-// A quick request is over before both ends of its connection can be found, unless the service is
-// held still meanwhile.
-fn look_while_paused(edit service: Service) -> Look {
-  load = service.measure_load()
-  if service.pause() is none and not service.is_running() { fail MissReason.exited }
+// The very quickest requests are only seen if the work command is held still in the middle of one.
+fn look_closely(edit service: Service) -> Look {
+  if not service.is_running() { fail MissReason.exited }
+  load = service.survey()
+  service.pause_work()
   look = service.look(load)
-  service.resume()
+  service.resume_work()
   look
 }
 
@@ -202,7 +202,7 @@ fn look_while_paused(edit service: Service) -> Look {
 fn wait_for(edit service: Service, phase: Phase, deadline: Duration) -> Look {
   seeks_connection = phase is :busy and service.options.busy_file is none
   loop {
-    look = if seeks_connection { look_while_paused(edit service) } else { look_now(edit service) }
+    look = if seeks_connection { look_closely(edit service) } else { look_now(edit service) }
     if look.evidence_for(phase) is not none { return look }
     fail_if_over(look, phase, was_seen: false)
     if service.age() >= deadline { fail MissReason.never_seen }
@@ -220,17 +220,16 @@ fn fail_if_over(look: Look, phase: Phase, was_seen: Bool) {
   }
 }
 
-// The service is paused from before the evidence is read until after the signal is sent, so it
-// can't move on to another phase in between.
+// The look is the last thing before the signal, so that the service has no more than an instant in
+// which to move on to another phase.
 fn signal_if_in(edit service: Service, phase: Phase) -> Landing? {
   claim before Service.tell_to_stop(_) {
-    last Service.pause returned some(_)
-      and last Service.look returned look
-      and look.evidence_for(phase) is not none
-      and not Service.resume called
+    last Service.look returned look and look.evidence_for(phase) is not none
   }
 
-  claim before Service.look(_, _) { Service.pause returned some(_) }
+  // Nothing slow comes between the two.
+  claim before Service.survey(_) { Service.look never called }
+  claim before Service.stance(_) { Service.look never called }
 
   // Whatever counts as evidence, a service that was ever seen to be ready isn't signaled as a
   // starting one, nor one that was given work as an idle one, nor one that wasn't as a busy one.
@@ -250,35 +249,37 @@ fn signal_if_in(edit service: Service, phase: Phase) -> Landing? {
   }
 
   // The work has outlasted the signal only if it was seen running once that had been sent, and it's
-  // looked at before the service can act on the signal.
+  // held still until then, in case the service's answer to the signal would end it.
   claim before Service.is_work_running(_) {
-    Service.tell_to_stop returned true and not Service.resume called
+    Service.pause_work called
+      and Service.tell_to_stop returned true
+      and not Service.resume_work called
   }
 
   claim if succeeds and result is some(landing) {
     last Service.is_work_running returned seen and landing.is_work_running == seen
   }
 
-  load = service.measure_load()
+  load = service.survey()
+  stance = try service.stance()
+  service.pause_work()
   var landing: Landing? = none
-  if service.pause() is some(paused)
-      and service.look(load).evidence_for(phase) is some(evidence)
-      and service.tell_to_stop() {
+  if service.look(load).evidence_for(phase) is some(evidence) and service.tell_to_stop() {
     is_work_running = service.is_work_running()
-    landing = Landing { evidence, paused, age: service.age(), is_work_running }
+    landing = Landing { evidence, stance, age: service.age(), is_work_running }
   }
 
-  service.resume()
+  service.resume_work()
   landing
 }
 
 // Whether the service was catching the signal that it has just been sent, or blocking it on
 // purpose.
-fn was_defended(edit service: Service, paused: Paused, deadline: Duration) -> Bool {
-  match defense.against(service.options.signal.kind.number, paused.threads) {
+fn was_defended(edit service: Service, stance: Stance, deadline: Duration) -> Bool {
+  match defense.against(service.options.signal.kind.number, stance.threads) {
     :absent => false
     :deliberate => true
-    :unclear => carries_on(edit service, paused.main, deadline)
+    :unclear => carries_on(edit service, stance.main, deadline)
   }
 }
 
@@ -363,7 +364,7 @@ fn watch_shutdown(edit service: Service, trial: Trial, landing: Landing) -> Shut
 
   grace = service.options.grace
   deadline = landing.age + grace
-  had_handler = was_defended(edit service, landing.paused, deadline)
+  had_handler = was_defended(edit service, landing.stance, deadline)
   was_signaled_twice = trial.gap is some(gap) and signal_again(edit service, gap, deadline)
   has_exited = service.wait_for_exit(deadline - service.age())
   took = service.age() - landing.age

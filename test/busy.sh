@@ -70,3 +70,30 @@ for family in AF_INET AF_UNIX; do
   expect_line out 'nothing showed that the service was in this phase'
   expect_line out '\| work: ready'
 done
+
+# Nor do they if each keeps making quick ones. With a second argument, it first calls that port.
+cat > churn.py <<'END'
+import socket, sys, time
+listener = socket.create_server(("127.0.0.1", int(sys.argv[1])))
+print("ready", flush=True)
+for port in sys.argv[2:]:
+    with socket.create_connection(("127.0.0.1", int(port))): time.sleep(0.3)
+    time.sleep(600)
+while True:
+    with socket.create_connection(listener.getsockname()), listener.accept()[0]: time.sleep(0.02)
+END
+churns() {
+  card 3 --trial "$1" --patience 2s --ready output:ready --work "python3 churn.py 0 $2" -- \
+    python3 "$PWD/churn.py" "$PORT"
+  expect_line out 'nothing showed that the service was in this phase'
+}
+churns busy:0s ''
+
+# One call doesn't make the service's later connections the work command's.
+churns busy:1s "$PORT"
+
+# Evidence that has gone by the moment doesn't count.
+card 3 --trial busy:1s --ready output:ready --busy-file working --work 'touch "$SCRATCH/job"' -- \
+  sh -c 'echo ready; until [ -e job ]; do sleep 0.02; done
+    mv job working; sleep 0.3; rm working; exec sleep 600'
+expect_line out 'the work was over before the service could be caught at it'
