@@ -200,6 +200,9 @@ fn main() -> u8 {
   // Nor does one that crashed in an uncounted run, before the signal or after it.
   claim not trial.has_failed_a_dismissal() or result != 0
 
+  // Nor does one that the tester gave up waiting for while it was starting.
+  claim not trial.has_given_up_on_a_startup() or result != 0
+
   // Nor does it pass with a phase that was only ever missed.
   claim every run_trials(_, _, _) returned card {
     result != 0 or every (missed, _) in card.untested {

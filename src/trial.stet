@@ -90,6 +90,9 @@ pub spec fn has_failed_a_dismissal() -> Bool {
   any Service.dismiss(_) returned dismissal { dismissal.has_failed() }
 }
 
+// Whether any launch so far has used up the tester's patience without getting ready.
+pub spec fn has_given_up_on_a_startup() -> Bool { signal_at_moment failed MissReason.never_ready }
+
 pub spec fn has_checked_every_shutdown() -> Bool {
   every watch_shutdown(_, _, _) returned shutdown { shutdown.check is not none }
 }

@@ -15,3 +15,35 @@ expect_failures <<'END'
 F: uncounted, aiming for idle, 10ms in
   didn't get ready within 2s
 END
+
+# stalls CODE TRIAL ACTION grades a service that never gets ready after its first run, and does
+# ACTION when it's told to stop.
+stalls() {
+  : > runs
+  card "$1" --trial "$2" --ready output:ready --work 'sleep 600' --patience 2s --grace 2s -- sh -c '
+    echo >> "$1"; if [ "$(wc -l < "$1")" = 1 ]; then echo ready; exec sleep 600; fi
+    trap "$2" TERM; echo loading; while :; do sleep 0.05; done' sh "$PWD/runs" "$3"
+  [ "$(wc -l < runs)" = 2 ] || fail "$2 was retried"
+}
+
+# fails ACTION [FAULT] tries each kind of trial that waits for the service.
+fails() {
+  for phase in startup idle busy; do
+    stalls 1 "$phase:300s" "$1"
+    expect_line out "^Overall: incomplete, at best F, with $phase untested$"
+    {
+      echo "F: uncounted, aiming for $phase, 300s in"
+      echo "  didn't get ready within 2s"
+      [ $# = 1 ] || echo "  $2"
+      echo '  | loading'
+    } | expect_failures
+  done
+}
+
+fails 'exit 0'
+fails 'kill -SEGV $$' 'died of SIGSEGV'
+fails : 'was still running after 2s, and had to be killed'
+
+# One that's signaled before its time is up hasn't hung.
+stalls 0 startup:500ms 'exit 0'
+expect_line out '^startup +A +1 of 1 '
