@@ -20,8 +20,9 @@ The owner has settled these, and README.md gives their limits:
    with no such trial is untested, and never passed.
 3. Files that I declared as lasting data are never called litter.
 4. A service that hangs, crashes, or leaves a file, a lock or a process behind never gets an A, and
-   a good trial never hides a bad one. If it crashed or hung in any run, counted or not, I never get
-   exit code 0 or an overall A. A file, a lock or a process is held against it only in a counted run.
+   a good trial never hides a bad one. If it crashed or hung in any run, counted or not, while
+   starting or stopping, I never get exit code 0 or an overall A. A file, a lock or a process is held
+   against it only in a counted run.
 5. Nothing that a trial started is still running when the tester ends, even if it started a session
    of its own.
 6. Every failure comes with a command that repeats it.
@@ -50,6 +51,9 @@ The owner has settled these, and README.md gives their limits:
   `Overall:` line reads "incomplete, at best F, with busy untested", as it does for a counted F.
 - A moment isn't retried if a wait for it used up `--patience`. A moment from `--trial` is retried
   with the same delay.
+- A startup trial whose delay is longer than `--patience` is waiting for the service too, so it fails
+  as an uncounted run if the service isn't ready by then.
+- A run that didn't get ready, and then hung or crashed when it was stopped, is listed with both faults.
 - If the service exits before its second signal is due, the trial still counts for its phase, and is
   left out of the report's "twice" column.
 - A phase is graded on the trials that hit it. Its missed ones are listed, and don't lower it.

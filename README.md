@@ -185,6 +185,7 @@ The tester begins with a first run, which times the startup and is signaled as s
 That run and any attempt that missed its moment are *uncounted*, and have no part in a phase's grade.
 They have no wait for the work and no check, but one fails if the service's main process:
 
+- is still running but not ready when `--patience` runs out, even if it then stops properly;
 - ends before it's signaled, by any signal or with any status but 0; or
 - is signaled, and then has to be killed, or dies of a different signal.
 
@@ -228,12 +229,14 @@ slow/trees.sh, which tries very large trees of files, is run by hand.
   tried again.
 - Proved: a phase's grade is that of its worst counted trial, and it has no grade without one. The
   exit code isn't 0 if any counted trial got less than an A, or if a phase was only ever missed.
-- Proved: if the service had to be killed in any run, the exit code isn't 0. If an uncounted run
-  failed, as "Grades" above describes, the exit code isn't 0 either, and the overall grade is an F.
+- Proved: if the service had to be killed in any run, or the tester gave up waiting for it to get
+  ready, the exit code isn't 0. If an uncounted run failed, as "Grades" above describes, the exit
+  code isn't 0 either, and the overall grade is an F.
 - Proved: if any of a trial's uncounted attempts failed, just one of those is recorded, with its own
   delay. No such failure is recorded unless a run failed.
-- Only tested: that it's the first such attempt, finding the files, locks and survivors, telling
-  whether the service had a handler, and that a second signal arrives separately from the first.
+- Only tested: that it's the first such attempt, when the tester gives up waiting, finding the files,
+  locks and survivors, telling whether the service had a handler, and that a second signal arrives
+  separately from the first.
 
 **The work and the data**
 - Proved: a trial whose work was dropped never gets an A, and one whose check didn't pass gets an F.

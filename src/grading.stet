@@ -156,12 +156,15 @@ pub fn Shutdown.grade(self) -> Grade {
 pub data Dismissal {
   signal: u8,
   grace: Duration,
-  was_signaled: Bool,  // false if it had already ended
+  was_signaled: Bool,             // false if it had already ended
+  stalled_for: Duration? = none,  // the tester's patience, if that ran out while it was starting
   exit: Exit,
   last_output: List<Text> = [],
 }
 
-pub fn Dismissal.has_failed(self) -> Bool {
+pub fn Dismissal.has_failed(self) -> Bool { @stalled_for is not none or @has_ended_badly() }
+
+pub fn Dismissal.has_ended_badly(self) -> Bool {
   claim if not @was_signaled { result == (@exit != :status(0)) }
 
   // After the signal, it fails for just what would have got an F in a counted run with no check.

@@ -75,6 +75,7 @@ fn run_trials(options: Options, trials: [Trial], first_run: Dismissal) -> Card {
   }
 
   claim if succeeds and Service.kill_main called { result.verdict() == :failed }
+  claim if succeeds and trial.has_given_up_on_a_startup() { result.verdict() == :failed }
   claim if succeeds and options.check is not none { trial.has_checked_every_shutdown() }
 
   claim if succeeds {

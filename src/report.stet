@@ -3,7 +3,7 @@ import printf
 import unicode
 import unix
 import ./card { Card, Hit, Miss, UncountedFailure }
-import ./grading { Exit, Fault, Phase, Shutdown, WorkOutcome }
+import ./grading { Dismissal, Exit, Fault, Phase, Shutdown, WorkOutcome }
 import ./plan { Trial }
 
 // `repeat` returns the command that runs one trial again, from the folder `run_from`.
@@ -126,13 +126,18 @@ fn failure(hit: Hit) -> Text {
 fn uncounted_failure(failed: UncountedFailure) -> Text {
   dismissal = failed.dismissal
   run = if failed.is_first_run { "first run" } else { "aiming for {moment(failed.trial)}" }
-  fault = match dismissal.exit {
+  var lines = "F: uncounted, {run}\n"
+  if dismissal.stalled_for is some(patience) { lines.add("  didn't get ready within {patience}\n") }
+  if dismissal.has_ended_badly() { lines.add("  {bad_ending(dismissal)}\n") }
+  lines + quoted(dismissal.last_output)
+}
+
+fn bad_ending(dismissal: Dismissal) -> Text {
+  match dismissal.exit {
     :hung => hang(dismissal.grace)
     _ if dismissal.was_signaled => ending(dismissal.exit)
     else => "{ending(dismissal.exit)} before it was signaled"
   }
-
-  "F: uncounted, {run}\n  {fault}\n{quoted(dismissal.last_output)}"
 }
 
 fn moment(trial: Trial) -> Text { "{trial.phase.name}, {trial.delay} in" }

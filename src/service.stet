@@ -526,7 +526,8 @@ pub fn Service.clear_away(edit self) -> Exit {
 
 // Stops a run that counts toward no phase. It gets as long as a graded one, since killing it or its
 // children could leave something outside its folder that would spoil the next trial.
-pub fn Service.dismiss(edit self) -> Dismissal {
+pub fn Service.dismiss(edit self, has_stalled: Bool = false) -> Dismissal {
+  claim if succeeds { (result.stalled_for is not none) == has_stalled }
   claim if succeeds { result.was_signaled == Service.tell_to_stop returned true }
   claim if succeeds { result.signal == @options.signal.kind.number }
 
@@ -546,6 +547,7 @@ pub fn Service.dismiss(edit self) -> Dismissal {
     signal: u8(@options.signal.kind.number),
     grace: @options.grace,
     was_signaled,
+    stalled_for: if has_stalled { @options.patience } else { none },
     exit: if has_hung { :hung } else { exit },
     last_output: @job.output.last_lines(),
   }

@@ -55,6 +55,7 @@ pub fn run(options: Options, attempts: [Trial], edit card: Card) {
   }
 
   claim if succeeds and Service.kill_main called { card.verdict() == :failed }
+  claim if succeeds and has_given_up_on_a_startup() { card.verdict() == :failed }
   claim if succeeds and options.check is not none { has_checked_every_shutdown() }
 
   var has_failed = false
@@ -64,6 +65,7 @@ pub fn run(options: Options, attempts: [Trial], edit card: Card) {
     invariant has_failed == (card.uncounted_failures != old card.uncounted_failures)
     invariant adds_only_a_failed_attempt(old card.uncounted_failures, card.uncounted_failures)
     invariant Service.kill_main never called or has_failed
+    invariant not has_given_up_on_a_startup() or has_failed
 
     if trial.phase is :busy and options.work is none {
       return card.untested.push((attempts[0], Miss { reason: :no_work }))
@@ -126,7 +128,7 @@ fn attempt(edit service: Service, trial: Trial) -> Outcome {
   landing = signal_at_moment(edit service, trial) catch MissReason(reason) {
     work_output = service.last_work_output().map(line => "work: {line}")
     last_output = service.job.output.last_lines() + work_output
-    return :miss(Miss { reason, last_output }, service.dismiss())
+    return :miss(Miss { reason, last_output }, service.dismiss(has_stalled: reason is :never_ready))
   }
 
   shutdown = watch_shutdown(edit service, trial, landing)
@@ -166,11 +168,17 @@ fn signal_at_moment(edit service: Service, trial: Trial) -> Landing {
 }
 
 fn wait_until_ready(edit service: Service) {
-  while not service.has_been_ready() {
-    if not service.is_running() { fail MissReason.exited }
-    if service.age() >= service.options.patience { fail MissReason.never_ready }
-    service.wait(poll_interval)
-  }
+  while not is_ready(edit service) { service.wait(poll_interval) }
+}
+
+// Fails if it's too late for the service to get ready. The clock is read first, so that a tester
+// that was held up doesn't blame the service.
+fn is_ready(edit service: Service) -> Bool {
+  is_late = service.age() >= service.options.patience
+  if service.has_been_ready() { return true }
+  if not service.is_running() { fail MissReason.exited }
+  if is_late { fail MissReason.never_ready }
+  false
 }
 
 // The service gets to settle first, so that a change in it can be put down to the work. One that
@@ -187,6 +195,9 @@ fn start_work(edit service: Service) {
 
 fn look_now(edit service: Service) -> Look {
   if not service.is_running() { fail MissReason.exited }
+
+  // A startup trial's moment may come after the patience has run out.
+  if service.age() >= service.options.patience { wait_until_ready(edit service) }
   load = service.survey()
   service.look(load)
 }
