@@ -38,6 +38,10 @@ The owner has settled these, and README.md gives their limits:
 ## Other rules
 - The first run times the startup, and the startup trials are spread over that time. If the service
   doesn't get ready in that run, or exits by itself, the tester stops with code 2 and no report.
+- The job is timed just once, straight after the first run, and not at all with `--trial` or one round.
+  It can't be timed if the service never shows that it's busy, or exits before the job ends.
+- Without a busy file, the job ends with the work command's own process. If that had ended before the
+  first evidence of busy, it ends with the last of the processes that it started.
 - If SIGTERM is to be sent and the tester was started with it ignored, it stops with code 2.
 - A signal that all the service's threads are blocking counts as handled. If SIGCHLD is blocked too,
   as it is for an instant around a new thread or process, that's so only if the service then sleeps

@@ -146,6 +146,22 @@ with `[ ! -e ledger ]`.
 Neither wait adds to the service's exit time or to its children's `--linger`. Stray files are listed
 before both, so what the two commands do afterward neither adds one nor hides one.
 
+## The moments
+
+Each of the N rounds (3 by default) tries every phase with one signal and with two, at these moments:
+
+- **Startup:** the middle of each Nth of the time that the first run took to get ready.
+- **Idle:** 0, 25 ms, 50 ms and so on after it's first seen to be idle.
+- **Busy:** 0, 1/N, 2/N and so on of a job's length, after it's first seen to be busy.
+
+A job lasts from the first evidence of busy until the busy file goes or, without one, the work command
+ends. A longer one than 2s, such as a loop, is taken as 2s. The tester measures it in a timing run,
+which it stops 2s after that first evidence. If it can't, the busy moments are spaced like the idle ones.
+
+**One timing may not fit every run.** If startups or jobs vary in length, the later part of a long one
+goes untried, and a short one may be over before its moment. Add rounds for closer moments, or choose
+your own with `--trial`.
+
 ## Evidence
 
 The service is never paused, and gets its signal just as it would from `kill`. The tester reads the
@@ -182,15 +198,16 @@ A trial gets the grade of its worst fault, and a phase that of its worst trial.
 | F | had to be killed, died of another signal, or failed its check |
 
 The tester begins with a first run, which times the startup and is signaled as soon as it's ready.
-That run and any attempt that missed its moment are *uncounted*, and have no part in a phase's grade.
-They have no wait for the work and no check, but one fails if the service's main process:
+That run, the timing run and any attempt that missed its moment are *uncounted*, and have no part in a
+phase's grade. They have no wait for the work and no check, but one fails if the service's main process:
 
 - is still running but not ready when `--patience` runs out, even if it then stops properly;
 - ends before it's signaled, by any signal or with any status but 0; or
 - is signaled, and then has to be killed, or dies of a different signal.
 
 Nothing else fails it. Such a failure makes the overall grade an F and the exit code 1. A trial lists
-only the first of its attempts that failed so, and the first run has the first trial's command.
+only the first of its attempts that failed so, and the first run has the first trial's command. The
+timing run has that of `--trial busy:2s`.
 
     F: uncounted, aiming for busy, 0s in
       died of SIGSEGV before it was signaled
@@ -234,6 +251,7 @@ slow/trees.sh, which tries very large trees of files, is run by hand.
   code isn't 0 either, and the overall grade is an F.
 - Proved: if any of a trial's uncounted attempts failed, just one of those is recorded, with its own
   delay. No such failure is recorded unless a run failed.
+- Only tested: how a job is timed, and where the moments fall.
 - Only tested: that it's the first such attempt, when the tester gives up waiting, finding the files,
   locks and survivors, telling whether the service had a handler, and that a second signal arrives
   separately from the first.
@@ -301,4 +319,4 @@ slow/trees.sh, which tries very large trees of files, is run by hand.
 - Proved: for each failure, counted or not, the printed report has the command that's built from its
   trial, with its second signal, and from your options.
 - Only tested: that the command spells those out properly, that running it in a shell repeats the
-  failure, and that a failure in the first run gets the first trial's command.
+  failure, and which trial's command a failure in the first run or the timing run gets.

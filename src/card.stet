@@ -35,8 +35,10 @@ pub table MissReason | is_retried: Bool | description: Str {
 
 pub data Miss { reason: MissReason, last_output: List<Text> = [] }
 
+pub type UncountedRun = first | timing | attempt
+
 // A failure in a run that counts toward no phase. The command for `trial` repeats it.
-pub data UncountedFailure { trial: Trial, dismissal: Dismissal, is_first_run: Bool = false }
+pub data UncountedFailure { trial: Trial, dismissal: Dismissal, run: UncountedRun = :attempt }
 
 // `untested` has the trials whose every attempt missed, each with its last miss.
 pub data Card {

@@ -40,20 +40,28 @@ claim never uses Family.resume except [Service.resume_work, Service.follow_work]
 claim never uses job.Job.start except [service.launch, Service.start_work, Service.check]
 claim never uses service.launch except [service.with_service]
 
-// Every run is the first run or an attempt at a trial.
-claim never uses service.with_service except [rehearsal.run, trial.run]
+// Every run is the first run, the timing run or an attempt at a trial.
+claim never uses service.with_service except [rehearsal.run, trial.time_job, trial.run]
 
-fn choose_trials(options: Options, startup_time: Duration) -> List<Trial> {
+fn choose_trials(options: Options, startup_time: Duration, job_time: Duration?) -> List<Trial> {
   claim if succeeds and not options.trials.is_empty() { result == options.trials }
   claim if succeeds and options.trials.is_empty() {
-    last plan.trials(rounds, _) returned planned and rounds == options.rounds and result == planned
+    last plan.trials(rounds, _, length) returned planned
+      and rounds == options.rounds
+      and length == job_time
+      and result == planned
   }
 
   are_chosen = not options.trials.is_empty()
-  if are_chosen { options.trials } else { plan.trials(Int(options.rounds), startup_time) }
+  if are_chosen { options.trials } else { plan.trials(Int(options.rounds), startup_time, job_time) }
 }
 
-fn run_trials(options: Options, trials: [Trial], first_run: Dismissal) -> Card {
+fn run_trials(
+  options: Options,
+  trials: [Trial],
+  first_run: Dismissal,
+  timing_run: Dismissal?,
+) -> Card {
   // Each trial is on the card once, under its own phase and with its own second signal.
   claim if succeeds {
     every phase: Phase, gap: Duration? {
@@ -71,7 +79,9 @@ fn run_trials(options: Options, trials: [Trial], first_run: Dismissal) -> Card {
   // Nor is a failure in an uncounted run, and none is made up.
   claim if succeeds {
     result.uncounted_failures.is_empty()
-      == not (first_run.has_failed() or trial.has_failed_a_dismissal())
+      == not (first_run.has_failed()
+        or (timing_run is some(run) and run.has_failed())
+        or trial.has_failed_a_dismissal())
   }
 
   claim if succeeds and Service.kill_main called { result.verdict() == :failed }
@@ -95,7 +105,15 @@ fn run_trials(options: Options, trials: [Trial], first_run: Dismissal) -> Card {
     card.uncounted_failures.push(UncountedFailure {
       trial: trials[0],
       dismissal: first_run,
-      is_first_run: true,
+      run: :first,
+    })
+  }
+
+  if timing_run is some(dismissal) and dismissal.has_failed() {
+    card.uncounted_failures.push(UncountedFailure {
+      trial: trial.timing_trial,
+      dismissal,
+      run: :timing,
     })
   }
 
@@ -163,7 +181,12 @@ fn run(options: Options) -> u8 {
 
   // The service is rehearsed even if the author chose the trials, to see that it starts at all.
   first_run = rehearsal.run(options)
-  card = run_trials(options, choose_trials(options, first_run.startup_time), first_run.dismissal)
+
+  // With one round, the only busy moment is the job's start.
+  needs_timing = options.trials.is_empty() and options.work is not none and options.rounds > 1
+  timing: trial.Timing? = if needs_timing { trial.time_job(options) } else { none }
+  chosen = choose_trials(options, first_run.startup_time, timing?.job_time)
+  card = run_trials(options, chosen, first_run.dismissal, timing?.dismissal)
   text = report.text(card, folder, failed => options.command_to_repeat(tester, failed))
 
   // An argument that isn't UTF-8 has to be printed as it was given, or it couldn't be repeated.

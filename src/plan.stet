@@ -33,12 +33,16 @@ fn parse_wait(text: Str) -> Duration? {
 // The rounds take these in turn, to reach the start and the middle of a service's cleanup.
 const gaps = [10ms, 1ms, 50ms]
 
-// Each round signals an idle or a busy service this much later than the one before.
+// Each round signals an idle service this much later than the one before, and a busy one too if its
+// job couldn't be timed.
 const delay_step = 25ms
 
+// A longer job, such as a loop of requests, is taken to last this long.
+pub const longest_job = 2s
+
 // Each round tries every phase with one signal and with two. The rounds' moments are spread evenly
-// over the time that the service takes to start.
-pub fn trials(rounds: Size, startup_time: Duration) -> List<Trial> {
+// over the time that the service takes to start, and over its job.
+pub fn trials(rounds: Size, startup_time: Duration, job_time: Duration?) -> List<Trial> {
   claim every aim: Phase, is_twice: Bool { count_alike(result, aim, is_twice) == rounds }
 
   var planned = List<Trial>()
@@ -56,6 +60,7 @@ pub fn trials(rounds: Size, startup_time: Duration) -> List<Trial> {
 
       delay = match phase {
         :startup => (startup_time * (2 * round + 1) / (2 * rounds)).round_down(1ms)
+        :busy if job_time is some(length) => (length * round / rounds).round_down(1ms)
         :idle | :busy => delay_step * round
       }
 

@@ -125,7 +125,12 @@ fn failure(hit: Hit) -> Text {
 
 fn uncounted_failure(failed: UncountedFailure) -> Text {
   dismissal = failed.dismissal
-  run = if failed.is_first_run { "first run" } else { "aiming for {moment(failed.trial)}" }
+  run = match failed.run {
+    :first => "first run"
+    :timing => "timing run"
+    :attempt => "aiming for {moment(failed.trial)}"
+  }
+
   var lines = "F: uncounted, {run}\n"
   if dismissal.stalled_for is some(patience) { lines.add("  didn't get ready within {patience}\n") }
   if dismissal.has_ended_badly() { lines.add("  {bad_ending(dismissal)}\n") }

@@ -22,22 +22,20 @@ expect_line out '^  failed its check: '
 expect_no_line out '^F: busy, 0s in'
 
 # This takes a job of 1.6 s from a file or a connection. Told to stop in the middle of one, it notes
-# which half it had reached. It also notes each launch, and does `after` when a job is done.
+# which half it had reached.
 cat > halves.py <<'END'
 import os, signal, socket, sys, time
 
-folder, port, after = sys.argv[1:]
+folder, port = sys.argv[1:]
 began = None
 
-def note(name, what=""):
-    with open(f"{folder}/{name}", "a") as file: print(what, file=file)
-
 def stop(*_):
-    if began: note("halves", "first" if time.time() - began < 0.7 else "second")
+    if began:
+        with open(f"{folder}/halves", "a") as file:
+            print("first" if time.time() - began < 0.7 else "second", file=file)
     os._exit(0)
 
 signal.signal(signal.SIGTERM, stop)
-note("launches")
 listener = socket.create_server(("127.0.0.1", int(port)))
 listener.settimeout(0.01)
 time.sleep(0.2)
@@ -53,25 +51,19 @@ while True:
         time.sleep(1.6)
         began = None
     if os.path.exists("working"): os.remove("working")
-    exec(after)
 END
 
-# halves CODE AFTER ARGUMENTS...
-halves() {
-  code=$1 after=$2
-  shift 2
-  : > halves
-  : > launches
-  card "$code" --ready output:ready --keep working --work-wait 0s "$@" -- \
-    python3 "$PWD/halves.py" "$PWD" "$PORT" "$after"
-}
-
 expect_both_halves() {
-  [ "$(echo $(cat halves))" = 'first first second second' ] || fail "it was stopped in: $(cat halves)"
+  : > halves
+  card 0 --rounds 2 --ready output:ready --keep working --work-wait 0s "$@" -- \
+    python3 "$PWD/halves.py" "$PWD" "$PORT"
+  [ "$(xargs < halves)" = 'first first second second' ] || fail "it was stopped in: $(cat halves)"
 }
 
 # The job ends with the busy file if there is one, and otherwise with the work command.
-halves 0 pass --rounds 2 --busy-file working --work 'touch "$SCRATCH/job"; sleep 600'
-expect_both_halves
-halves 0 pass --rounds 2 --work "sleep 1; curl -s $URL; :"
-expect_both_halves
+expect_both_halves --busy-file working --work 'touch "$SCRATCH/job"; sleep 600'
+expect_both_halves --work "sleep 1; curl -s $URL; :"
+
+# That's its own process, unless it leaves the job to a child.
+expect_both_halves --work "sleep 600 & curl -s $URL; :"
+expect_both_halves --work "(sleep 0.2; curl -s $URL) &"
