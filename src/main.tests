@@ -27,6 +27,8 @@ test "a wrong command line is refused before anything runs" with scenarios {
     ("--ready output:up --keep /var/data -- svc", "--keep"),
     ("--ready output:up --trial soon -- svc", "--trial"),
     ("--ready output:up --signal kill -- svc", "--signal"),
+    ("--trial idle:0s --check false --check true --ready output:ready -- svc", "--check"),
+    ("--trial idle:0s --check '' --ready output:ready -- svc", "--check"),
   )
 
   expect refusal(arguments).contains(named)
