@@ -33,3 +33,17 @@ test "a wrong command line is refused before anything runs" with scenarios {
 
   expect refusal(arguments).contains(named)
 }
+
+test "no command is dropped for another, however the two are given" with scenarios {
+  name = each("--check", "--work")
+  given = ["{name} true", "{name}=true", "{name} false"]
+  between = each("", "--grace 1s --grace 2s")
+  message = refusal("--ready output:up {each(given)} {between} {each(given)} -- svc")
+  expect message.contains("{name} was given twice")
+}
+
+test "a command that would do nothing is refused" with scenarios {
+  name = each("--check", "--work")
+  blank = each("", " ", "\t\n", "\r\u{b}\u{c}", "\u{a0}")
+  expect refusal("--ready output:up {name}{each(" ", "=")}'{blank}' -- svc").contains(name)
+}
