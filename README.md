@@ -54,6 +54,8 @@ The signal goes to its main process alone, as with `docker stop`, so it has to t
 | `--keep PATH` | Lasting data: a file, a folder, or a pattern such as `'*.db'` or `'**/*.log'`. You can repeat it. |
 | `--trial PHASE:DELAY[:GAP]` | Run just this trial: signal DELAY into the phase, and again after GAP. You can repeat it. |
 
+`--work` and `--check` are refused, with code 2, if they're given twice, or are empty or only whitespace.
+
 `--help` has the rest: the signal (SIGTERM), the grace period (5s), the number of rounds and the waits.
 
 ## A prepared folder

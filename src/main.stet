@@ -234,7 +234,7 @@ fn main() -> u8 {
     }
   }
 
-  options = cli.read<Options>("report-card") catch e { return cli.report(e) }
+  options = Options.read() catch e { return cli.report(e) }
   (code, received) = sockets.until_signal([:int, :term, :hup], 60s, () => run_and_explain(options))
   if received is some(signal) { Signals.exit_with_signal(signal) }
   code

@@ -9,10 +9,10 @@ import ./plan { Trial }
 pub data Options {
   ready: Sign,  // how to tell that the service is ready: output:TEXT, file:PATH or port:NUMBER
   from: cli.File?,  // a prepared folder, whose contents are copied into the service's for each run
-  work: Text?,  // a shell command that makes work. $SCRATCH is the service's folder
+  work: Command?,  // a shell command that makes work. $SCRATCH is the service's folder
   work_wait: WaitOrZero = 2s,  // how long the work command has to end once the service is gone
   // a shell command that succeeds if the data is sound. It gets $SCRATCH, $PHASE and $WORK
-  check: Text?,
+  check: Command?,
   busy_file: ScratchPath?,  // a file that the service has only while it's busy
   keep: List<Lasting>,  // a file, folder or pattern that's lasting data and not litter
   signal: StopSignal = :term,  // the signal that tells it to stop
@@ -41,7 +41,28 @@ pub Options is cli.Cli {
 type Wait = Duration where it > 0s, "must be longer than 0s"
 type WaitOrZero = Duration where it >= 0s, "can't be negative"
 type Rounds = u16 where it > 0, "must be at least 1"
+type Command = Text where not it.is_blank(), "can't be empty or only whitespace"
 type Words = List<Text> where it.size > 0
+
+// Reads the command line. A repeated option takes its last value, but a command that was dropped in
+// that way would never be run, so that's refused.
+pub fn Options.read() -> Options {
+  options = cli.read<Options>("report-card")
+  if is_repeated("--work") { fail cli.invalid("report-card", "--work was given twice") }
+  if is_repeated("--check") { fail cli.invalid("report-card", "--check was given twice") }
+  options
+}
+
+// A value that looks like an option has to be joined to its name, so it isn't counted here.
+fn is_repeated(name: Str) -> Bool {
+  var count = 0
+  for word in Env.args() {
+    if word == "--" { break }
+    if word == name or word.starts_with("{name}=") { count += 1 }
+  }
+
+  count > 1
+}
 
 // Returns a shell command that runs just this trial, with everything else as it is in these
 // options. `tester` is this program's name.

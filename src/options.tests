@@ -3,9 +3,7 @@ import ./grading
 
 fn parsed(line: Str) -> Options {
   words = shlex.split(line) else panic("the line is quoted properly")
-  with Env = FakeEnv { arguments: copy words[1..], trusts_arguments: true } {
-    cli.read<Options>("card")
-  }
+  with Env = FakeEnv { arguments: copy words[1..], trusts_arguments: true } { Options.read() }
 }
 
 test "the command to repeat a trial keeps every setting, and quotes it for a shell" {
@@ -15,6 +13,13 @@ test "the command to repeat a trial keeps every setting, and quotes it for a she
   command = given.command_to_repeat("./my card", trial)
   expect command == "'./my card' --trial=busy:25ms:1ms {settings} -- sh -c 'echo \"$A\"' --help"
   expect parsed(command).trials == [trial]
+}
+
+test "only the tester's own commands are refused for being repeated" {
+  given = parsed(
+    "card --ready port:80 --work a --work-wait 1s --work-wait 3s --check=--check -- svc --check --work"
+  )
+  expect given.work == "a" and given.check == "--check" and given.work_wait == 3s
 }
 
 // No argument can hold a NUL.
@@ -57,8 +62,8 @@ fn Settings.options(self, kind_of_sign: Str) -> Options {
   Options {
     ready: Sign.read("{kind_of_sign}:{@ready}") else :tcp_port(80),
     from: folder_named(@from else ""),
-    work: @work.map(work => copy work),
-    check: @check.map(check => copy check),
+    work: Command.of(@work else ""),
+    check: Command.of(@check else ""),
     busy_file: ScratchPath.parse(@busy_file else ""),
     keep: @keep.filter_map(path => Lasting.parse(path)),
     signal: @signal,
