@@ -1,13 +1,11 @@
 # Notes
 
 ## Open questions
-- What if the prepared folder already holds the file that `--ready file:` names? The ticket has it
-  copied, but the service would then look ready from its launch, and idle trials could count while
-  it's starting, against rule 2. For now such a folder can't be used: the tester names the file and
-  stops with code 2.
+None.
 
 The owner has settled these, and README.md gives their limits:
 - An open connection is enough to count as busy.
+- A prepared folder that holds the ready file is refused.
 - Only the scratch folder is searched for stray files.
 - The signal goes to the service's main process alone.
 - Status 0, death by the signal that was sent, and 128 plus that signal's number all pass. Dying of
@@ -89,8 +87,11 @@ The owner has settled these, and README.md gives their limits:
 - A copy has all twelve bits of each mode, whatever the umask. It belongs to whoever runs the tester,
   and has new times and none of the original's ACLs or attributes. Hard links become separate files.
 - A copied path isn't a stray file even if the service has put something of another kind there.
-- A busy file that came from the prepared folder is no evidence of work. Until the service removes
-  it, neither idle nor busy trials count.
+- A busy file that came from the prepared folder is no evidence of work, even if the service reaches
+  it by moving its folder or linking to that. Until the service removes it, neither idle nor busy
+  trials count.
+- A copied file that the service itself renames to the ready or the busy file is the service's own
+  sign. So is a link to a copied folder, and a busy file that's a link to a copied file.
 - A failure lists five names of each kind and counts the rest, and quotes the last three lines of
   the service's output.
 - Scratch folders are removed, lasting data and all. A tester that gets SIGKILL or SIGQUIT leaves

@@ -81,7 +81,8 @@ The tester names the path at fault, and stops with code 2 and no report, if the 
 
 - is missing, isn't a folder, or is partly unreadable;
 - holds anything but folders and regular files, such as a link or a socket;
-- holds the file that `--ready file:` names, which would make a starting service look ready; or
+- holds the file that `--ready file:` names, which would make a starting service look ready. That's so
+  even if the service only reaches it later, by making a link or moving a folder; or
 - is or holds the place where scratch folders are made, which is your `$TMPDIR`, or else /tmp.
 
 ## The work
@@ -294,6 +295,8 @@ slow/trees.sh, which tries very large trees of files, is run by hand.
   service isn't launched if its `--ready` file is one of those paths.
 - Only tested: that each run's folder is new, that the copy and its record are complete and exact,
   that the copying takes none of the service's time, and which folders are refused.
+- Only tested: that a copied file isn't taken for the ready or the busy file when it's reached through
+  a link or a folder that has been moved.
 - Only tested: that the tester leaves the prepared folder unchanged.
 
 **Strangers.** The tester must never signal a process that your commands didn't start.

@@ -4,8 +4,9 @@ import ./grading { Phase }
 // How much a service is using the processor.
 pub type Load = quiet | working | unclear
 
-// The state of the file that the service keeps while it's busy, if its author has named one.
-pub type BusyFile = undeclared | absent | present
+// The state of the file that the service keeps while it's busy, if its author has named one. A
+// `copied` one came from the prepared folder, so it shows neither work nor rest.
+pub type BusyFile = undeclared | absent | present | copied
 
 // What the tester sees at one moment.
 pub data Look {
@@ -34,7 +35,10 @@ pub table Evidence | phase: Phase | description: Str {
 pub fn Look.evidence(self) -> Evidence? {
   claim (result == :not_ready) == not @has_been_ready
   claim (result == :at_rest)
-    == (@has_been_ready and @work is none and @load is :quiet and @busy_file is not :present)
+    == (@has_been_ready
+      and @work is none
+      and @load is :quiet
+      and @busy_file is :undeclared | :absent)
 
   // Starting the work command is never enough: the service itself has to show a change.
   claim if result is some(found) and found.phase is :busy {
@@ -47,7 +51,7 @@ pub fn Look.evidence(self) -> Evidence? {
 
   if not @has_been_ready { return :not_ready }
   work = @work else {
-    return if @load is :quiet and @busy_file is not :present { :at_rest } else { none }
+    return if @load is :quiet and @busy_file is :undeclared | :absent { :at_rest } else { none }
   }
 
   // An author who names a busy file knows better than the guesses below.

@@ -7,7 +7,7 @@ fn ready(load: Load, work: Work? = none, busy_file: BusyFile = :undeclared) -> E
 test "a service is idle only while it's quiet and has had no work" {
   expect ready(:quiet) == :at_rest
   expect ready(each(:working, :unclear)) is none
-  expect ready(:quiet, busy_file: :present) is none
+  expect ready(:quiet, busy_file: each(:present, :copied)) is none
   expect ready(:quiet, running) is none
 }
 
@@ -23,7 +23,7 @@ test "a service that was spinning anyway isn't busy" {
 
 test "a declared busy file is the only evidence, and may outlast the work command" {
   work = Work { ..running, is_connected: true, busy_file_before: :absent }
-  expect ready(:working, work, :absent) is none
+  expect ready(:working, work, each(:absent, :copied)) is none
   expect ready(:quiet, Work { ..work, is_running: false }, :present) == :busy_file
   expect ready(:quiet, Work { ..work, busy_file_before: :present }, :present) is none
 }

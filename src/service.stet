@@ -24,7 +24,8 @@ pub type Service {
   pub readonly options: Options,
   scratch: Path,
   pub readonly scratch_name: Text,  // its absolute path, with no links in it
-  pub readonly copied: Set<Text>,   // the paths in it that came from the prepared folder
+  pub readonly copied: Set<Text>,  // the paths in it that came from the prepared folder
+  namesakes: List<Original>,  // those of them that have the ready file's name, or the busy file's
   pub job: Job,
   launched: MonotonicTime,
   pub readonly was_ready: Bool = false,
@@ -45,6 +46,9 @@ pub type Service {
   }
 
 pub spec fn Service.has_had_work(self) -> Bool { @worker is not none }
+
+// Something that came from the prepared folder, as it was before the launch.
+data Original { path: Text, metadata: unix.Metadata }
 
 // The work command, and how the service was just before that started.
 type Worker { job: Job, look_before: Look, tracker: Tracker }
@@ -100,15 +104,33 @@ fn fill(options: Options, scratch: Path) -> Set<Text> {
 
   // A service that was still starting could be counted as idle.
   if options.ready is :file(sign) and copied.paths.has(sign.name) {
-    fail prepared.Unusable.at(
-      "{from.text().trim_suffix("/")}/{sign}",
-      "it's the --ready file, so the service would look ready before it had started",
-    )
+    fail old_ready_file(options, sign.name)
   }
 
   set_folder_modes(scratch, copied.folder_modes)
   copied.paths
 }
+
+fn old_ready_file(options: Options, path: Str) -> prepared.Unusable {
+  from = options.from else panic("only a prepared folder has old files")
+  prepared.Unusable.at(
+    "{from.text().trim_suffix("/")}/{path}",
+    "it's the --ready file, so the service would look ready before it had started",
+  )
+}
+
+// The service could bring any of these to a sign's path, by linking to its folder or moving that.
+fn find_namesakes(options: Options, scratch: Path, copied: Set<Text>) -> List<Original> {
+  var names = List<Text>()
+  if options.ready is :file(sign) { names.push(last_name(sign.name)) }
+  if options.busy_file is some(sign) { names.push(last_name(sign.name)) }
+  copied.filter_map(path => {
+    if not names.has(last_name(path)) { return none }
+    Original { path, metadata: try find_file(scratch, path) }
+  })
+}
+
+fn last_name(path: Str) -> Str { path.cut_last('/').1 else path }
 
 fn launch(options: Options, scratch: Path, take copied: Set<Text>) -> Service {
   claim if succeeds { identical(result.options, options) }
@@ -128,8 +150,9 @@ fn launch(options: Options, scratch: Path, take copied: Set<Text>) -> Service {
   ]
 
   awaited: Text? = if options.ready is :output(text) { text } else { none }
+  namesakes = find_namesakes(options, scratch, copied)
   job = Job.start(words, scratch, variables, awaited)
-  Service { options, scratch, scratch_name, copied, job, launched: Clock.monotonic() }
+  Service { options, scratch, scratch_name, copied, namesakes, job, launched: Clock.monotonic() }
 }
 
 fn Service.sweep(edit self) {
@@ -235,17 +258,21 @@ fn is_no_longer(entry: file_trees.WalkEntry, folder: unix.Metadata) -> Bool {
 // Returns none if the link leads outside the scratch folder, to nothing, or round in a loop.
 fn Service.link_at(self, path: Str) -> Link? {
   {
-    end = io.real_path(@path_through_links(path))
+    end = io.real_path(path_through_links(@scratch, path))
     target = (try "{end}/".strip_prefix("{@scratch_name}/")).trim_suffix("/")
-    Link { path, target, is_to_folder: (try io.stat(@path_through_links(path))).kind is :folder }
+    Link {
+      path,
+      target,
+      is_to_folder: (try io.stat(path_through_links(@scratch, path))).kind is :folder,
+    }
   } catch e {
     if e.reason is :denied | :missing | :not_folder | :invalid { return none } else { fail e }
   }
 }
 
 // This is only for looking, since it follows the service's links wherever they lead.
-fn Service.path_through_links(self, name: Str) -> Path {
-  inside = @scratch.inside(name) else panic("the name is of something in the scratch folder")
+fn path_through_links(scratch: Path, name: Str) -> Path {
+  inside = scratch.inside(name) else panic("the name is of something in the scratch folder")
   inside.any_links()
 }
 
@@ -352,7 +379,7 @@ pub fn Service.has_been_ready(edit self) -> Bool {
     match @options.ready {
       :output(_) => Job.read_output called and result == @job.output.has_awaited
       :file(path) =>
-        last Service.has_file(_, sought) returned found and sought == path and result == found
+        last Service.has_ready_file(_, sought) returned found and sought == path and result == found
       :tcp_port(number) =>
         last Service.listens_on(_, sought) returned found and sought == number and result == found
     }
@@ -362,7 +389,7 @@ pub fn Service.has_been_ready(edit self) -> Bool {
   if not @was_ready {
     @was_ready = match @options.ready {
       :output(_) => @job.output.has_awaited
-      :file(path) => @has_file(path)
+      :file(path) => @has_ready_file(path)
       :tcp_port(number) => @listens_on(number)
     }
   }
@@ -379,20 +406,67 @@ fn Service.listens_on(edit self, port: Int) -> Bool {
 // A look is also denied if a link on the way is removed just then, so a denial has to be repeated.
 const denials_to_believe = 5
 
-fn Service.has_file(self, path: ScratchPath) -> Bool {
+// Follows links on the way to `name`, but not one that has that name itself.
+fn find_file(scratch: Path, name: Str) -> unix.Metadata? {
   var denials = 0
   loop {
-    found = io.stat_no_follow(@path_through_links(path.name)) catch e {
-      // Where a folder above it should be, there's a file, or a link that goes round in a loop.
-      if e.reason is :not_folder | :invalid { return false }
+    return file_details.metadata(path_through_links(scratch, name), follow: false) catch e {
+      // Where a folder above it should be, there's a link that goes round in a loop.
+      if e.reason is :invalid { return none }
       if e.reason is not :denied { fail e }
       denials += 1
       if denials == denials_to_believe { fail e }
       continue
     }
-
-    return found is not none
   }
+}
+
+// Returns the path that this was copied to, if it's a namesake that nobody has touched since.
+fn Service.untouched_copy(self, found: unix.Metadata) -> Text? {
+  original = try @namesakes.first_where(namesake => {
+    namesake.metadata.is_same_file(found) and namesake.metadata.changed == found.changed
+  })
+
+  original.path
+}
+
+fn Service.look_at_busy_file(self, sign: ScratchPath) -> BusyFile {
+  claim if succeeds and result is :present {
+    find_file(_, sign.name) returned some(_) and Service.untouched_copy returned none
+  }
+
+  found = find_file(@scratch, sign.name) else return :absent
+  if @untouched_copy(found) is none { :present } else { :copied }
+}
+
+// Fails if that file came from the prepared folder.
+fn Service.has_ready_file(self, sign: ScratchPath) -> Bool {
+  claim if succeeds and result {
+    find_file(_, sign.name) returned some(_)
+      and Service.untouched_copy returned none
+      and Service.linked_copy returned none
+  }
+
+  found = find_file(@scratch, sign.name) else return false
+  if (@untouched_copy(found) else @linked_copy(sign, found)) is some(path) {
+    fail old_ready_file(@options, path)
+  }
+
+  true
+}
+
+// Returns the copied path that `sign` leads to through links, whether symbolic or hard.
+fn Service.linked_copy(self, sign: ScratchPath, found: unix.Metadata) -> Text? {
+  if found.kind is :file and found.links > 1 {
+    for path in @copied {
+      if find_file(@scratch, path) is some(file) and file.is_same_file(found) { return path }
+    }
+  }
+
+  // A link to a folder, such as the current release, is a sign in itself.
+  link = try @link_at(sign.name)
+  is_own_sign = found.kind is :link and link.is_to_folder
+  if @copied.has(link.target) and not is_own_sign { link.target } else { none }
 }
 
 // Does the slow part of a look ahead of it, and returns the load.
@@ -447,13 +521,13 @@ pub fn Service.look(edit self, load: Load) -> Look {
   }
 
   claim if succeeds and result.busy_file is :present {
-    @options.busy_file is some(path) and Service.has_file(_, path) returned true
+    @options.busy_file is some(path) and Service.look_at_busy_file(_, path) returned :present
   }
 
   work = @look_at_work()
   busy_file: BusyFile = match @options.busy_file {
     none => :undeclared
-    some(path) => if @has_file(path) { :present } else { :absent }
+    some(path) => @look_at_busy_file(path)
   }
 
   Look { has_been_ready: @has_been_ready(), load, busy_file, work }
