@@ -42,3 +42,12 @@ test "the last lines can't control the terminal" {
   output.add("a\nb\n\nc\nd\u{1b}[2J\n")
   expect output.last_lines() == ["b", "c", "d\u{fffd}[2J"]
 }
+
+test "a line keeps its tabs and plain characters, and every other control character is replaced" {
+  byte = u8(each(0..128))
+  if byte == '\n' { return }
+  var output = Output.new(none)
+  output.add(concat([[byte], "a", [byte], "b\n"]))
+  shown = if byte == '\t' or ' ' <= byte <= '~' { "{Char(byte)}" } else { "\u{fffd}" }
+  expect output.last_lines() == ["{shown}a{shown}b"]
+}
