@@ -93,7 +93,7 @@ The owner has settled these, and README.md gives their limits:
 - A copied file that the service itself renames to the ready or the busy file is the service's own
   sign. So is a link to a copied folder, and a busy file that's a link to a copied file.
 - A failure lists five names of each kind and counts the rest, and quotes the last three lines of
-  the service's output.
+  the service's output. There a tab is printed as a tab, and other control characters are replaced.
 - Scratch folders are removed, lasting data and all. A tester that gets SIGKILL or SIGQUIT leaves
   its folder. If the service puts a file or a link in its folder's place, that's left, and the
   tester stops with code 2.

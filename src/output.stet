@@ -23,7 +23,12 @@ pub fn Output.add(edit self, chunk: [u8]) {
 pub fn Output.last_lines(self) -> List<Text> {
   text = @tail.utf8_lossy()
   lines = text.lines().filter(line => not line.is_blank())
-  lines.last_items(3).map(line => printf.replace_control_chars(line.first_bytes(200)))
+  lines.last_items(3).map(line => made_safe(line.first_bytes(200)))
+}
+
+// Tabs are kept, since they lay out stack traces and tables.
+fn made_safe(line: Str) -> Text {
+  line.split('\t').map(part => printf.replace_control_chars(part)).join("\t")
 }
 
 test "the awaited text is found wherever the chunks are cut, and isn't forgotten" {
