@@ -141,21 +141,21 @@ fn is_calling(server: Sockets, client: Sockets) -> Bool {
 pub type Tracker {
   before: Sockets,
   pub readonly has_called: Bool = false,  // whether the client was ever seen to call the server
-  served: Sockets = Map(),
-  last_held: Set<Int>,  // the inodes of both sides' sockets, at the latest `is_serving`
+  identified: List<Handle> = [],  // the server's ends of its connections from the client
+  last_held: Set<Int>? = none,  // both sides' inodes, if the latest `is_serving` listed them
 }
 
 // Call this before the client starts.
-pub fn Tracker.new(server: [Stat]) -> Tracker {
-  Tracker { before: held_by(server), last_held: Set.of(handles_of(server).map(end => end.inode)) }
-}
+pub fn Tracker.new(server: [Stat]) -> Tracker { Tracker { before: held_by(server) } }
 
 // Looks up where both sides' sockets lead, which takes milliseconds.
 pub fn Tracker.identify(edit self, server: [Stat], client: [Stat]) {
   known = all_sockets()
-  server_ends = among(known, handles_of(server))
   client_ends = among(known, handles_of(client))
-  @served = served(server_ends, client_ends, @before)
+  handles = handles_of(server)
+  server_ends = among(known, handles)
+  found = served(server_ends, client_ends, @before)
+  @identified = handles.filter(handle => found.has(handle.inode))
   if is_calling(server_ends, client_ends) { @has_called = true }
 }
 
@@ -163,13 +163,14 @@ pub fn Tracker.identify(edit self, server: [Stat], client: [Stat]) {
 // it can be identified. So once the client has been seen to call the server, it's enough that each
 // holds a socket that it has only just opened.
 pub fn Tracker.is_serving(edit self, server: [Stat], client: [Stat]) -> Bool {
+  last_held = @last_held.take()
   client_ends = handles_of(client)
+  if not client_ends.is_empty() and @identified.any(end => end.is_still_held()) { return true }
+  if not @has_called { return false }
+
   server_ends = handles_of(server)
-  earlier = replace(edit @last_held, Set.of((client_ends + server_ends).map(end => end.inode)))
-  if client_ends.is_empty() { return false }
-  is_calling_anew = @has_called and client_ends.any(end => not earlier.has(end.inode))
-  server_ends.any(end => {
-    (@served.has(end.inode) or (is_calling_anew and not earlier.has(end.inode)))
-      and end.is_still_held()
-  })
+  @last_held = Set.of((client_ends + server_ends).map(end => end.inode))
+  earlier = last_held else return false
+  client_ends.any(end => not earlier.has(end.inode))
+    and server_ends.any(end => not earlier.has(end.inode) and end.is_still_held())
 }
