@@ -1,7 +1,12 @@
 # Notes
 
 ## Open questions
-None.
+- Is a service that's asleep in `sigwait` handling the signal? Without a pause, the tester can't see
+  which signals it's waiting for. For now it's taken to be, so that a sound one is never failed. One
+  that left the stop signal out isn't marked down for dying under load, unless its work or check fails.
+- Is it evidence enough of a quick request that the service and the work command each hold a socket
+  that they've only just opened, once the work command has been seen to call the service? Without a
+  pause, its ends can't be matched in time. For now it counts, or fast servers would go untested.
 
 The owner has settled these, and README.md gives their limits:
 - An open connection is enough to count as busy.
@@ -34,8 +39,8 @@ The owner has settled these, and README.md gives their limits:
     evidence that the tester caused.
 
 ## Other rules
-- The first run times the startup, and the startup trials are spread over that time. If the service
-  doesn't get ready in that run, or exits by itself, the tester stops with code 2 and no report.
+- If the service doesn't get ready in the first run, or exits by itself, the tester stops with code 2
+  and no report.
 - The job is timed just once, straight after the first run, and not at all with `--trial` or one round.
   It can't be timed if the service never shows that it's busy, or exits before the job ends.
 - Without a busy file, the job ends with the work command's own process. If that had ended before the
@@ -43,8 +48,7 @@ The owner has settled these, and README.md gives their limits:
 - If SIGTERM is to be sent and the tester was started with it ignored, it stops with code 2.
 - A signal that all the service's threads are blocking counts as handled. If SIGCHLD is blocked too,
   as it is for an instant around a new thread or process, that's so only if the service then sleeps
-  or computes for 50 ms before it dies. A second signal waits until that's known. A thread that's
-  asleep in `sigwait` counts as blocking the signal, whichever ones it's waiting for.
+  or computes for 50 ms before it dies. A second signal waits until that's known.
 - An uncounted run is sent the signal once, even if its trial has a second, and is given its grace
   period before it's killed. Its children get their `--linger`.
 - A main process has ended once Linux has finished with it. One that's still on its way out when the
@@ -69,8 +73,8 @@ The owner has settled these, and README.md gives their limits:
 - In an uncounted run, the work command is killed when the service's main process exits.
 - The waits for the work and the check each end with that command's own process. What it left in the
   background is killed then, and doesn't get the rest of the time.
-- The work command has outlasted the signal if its own process is there just after that's sent, while
-  it's still paused. One that's on its way out at that instant has outlasted it.
+- The work command has outlasted the signal if its own process is there just after that's sent. It's
+  paused until then. One that's on its way out at that instant has outlasted it.
 - Stray files are listed once the service and its survivors are gone. A file that the work command
   has put in the scratch folder by then is litter like any other. If it changes a tree that's over
   about 64 folders deep while that's being listed, the tester may stop with code 2.

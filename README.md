@@ -169,7 +169,7 @@ your own with `--trial`.
 
 The service is never paused, and gets its signal just as it would from `kill`. The tester reads the
 evidence last of all and then signals at once, so the service has only an instant in which to move on
-to another phase.
+to another phase. On a crowded machine, or with `--ready port:`, that can be a few milliseconds.
 
 - **Startup:** it hasn't shown its sign of being ready.
 - **Idle:** it's ready, has been given no work, and has used at most 10% of a core over 200 ms.
@@ -223,7 +223,7 @@ all, and the exit code is 2.
 The tester can't tell your handler from a runtime's own. Node, Go and Java each install one that just
 ends the process. Any handler counts, even one that lets a second signal kill the service in the
 middle of its work. So such a service is caught only if the work command or the check then fails.
-The same goes for one that's asleep in `sigwait`, since Linux doesn't say which signals it's waiting for.
+The same goes for one that's asleep in `sigwait`, since the tester can't see which signals it awaits.
 
 Stray files are looked for only in the service's folder, so one that it leaves in /tmp isn't found.
 Java ignores `$TMPDIR`, and puts its temporary files there.
@@ -272,14 +272,13 @@ slow/trees.sh, which tries very large trees of files, is run by hand.
 
 **Evidence**
 - Proved: a counted trial's first signal is sent only if the latest look had evidence of the phase. A
-  running work command is never evidence by itself. The load is measured just before that look.
+  running work command is never evidence by itself. The load is measured before that look.
 - Proved: the only signals that the tester aims at the service's main process are the stop signals
   and SIGKILL. The only processes that it pauses are those on the work command's list.
 - Proved: a service that was ever seen to be ready isn't counted as starting, even if its sign has
   gone since. It's counted as idle only before it's given work, and as busy only after.
-- Only tested: reading the output, files and sockets, and measuring the load.
-  The tester looks every few milliseconds, so a file or a port that comes and goes between two looks
-  isn't seen.
+- Only tested: reading the output, files and sockets, and measuring the load. The tester looks every
+  few milliseconds, so a file or a port that comes and goes between two looks isn't seen.
 
 **Lasting data**
 - Proved: a path that `--keep` names or matches, and anything below it, is never called a stray file.

@@ -98,8 +98,8 @@ fn send(id: Identity, signal: unix.SignalKind) -> Bool {
 }
 
 pub fn Family.signal_founder(self, signal: unix.SignalKind) -> Bool {
-  claim before ProcessControl.signal_exact(pid, started, _) {
-    @founder == Identity { pid, started }
+  claim before ProcessControl.signal_exact(pid, started, sent) {
+    @founder == Identity { pid, started } and sent == signal
   }
 
   @founder is some(id) and send(id, signal)
@@ -107,8 +107,8 @@ pub fn Family.signal_founder(self, signal: unix.SignalKind) -> Bool {
 
 // A member that can't be killed is still there at the next `refresh`.
 pub fn Family.kill(self) {
-  claim before ProcessControl.signal_exact(pid, started, _) {
-    @members.any(member => member.id == Identity { pid, started })
+  claim before ProcessControl.signal_exact(pid, started, sent) {
+    @members.any(member => member.id == Identity { pid, started }) and sent is :kill
   }
 
   for member in @members { _ = send(member.id, :kill) }

@@ -145,7 +145,7 @@ pub fn Job.sweep(edit self) -> Exit? {
   claim if succeeds { exec.wait_for_end never returned :timed_out }
 
   // The group is signaled only while the keeper is there to say whose it is.
-  claim before Exec.signal(_, _, _) { last Exec.has_ended returned false }
+  claim before Exec.signal(_, sent, _) { last Exec.has_ended returned false and sent is :kill }
 
   tasks.uncanceled(forever, () => {
     @kill_family()
