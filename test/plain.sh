@@ -39,7 +39,9 @@ def work():
     os.rename("job", "working")
     while way == "load": pass
 
-signal.signal(signal.SIGTERM, lambda *_: stop.set())
+# A second signal in the middle of stop.set() would wait forever for that call's own lock.
+actions = iter([stop.set])
+signal.signal(signal.SIGTERM, lambda *_: next(actions, lambda: None)())
 signal.signal(signal.SIGCONT, lambda *_: note("it was sent SIGCONT"))
 listener = socket.create_server(("127.0.0.1", int(port)))
 for run in [wait_for_events] * 8 + [work]: threading.Thread(target=run, daemon=True).start()
