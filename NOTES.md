@@ -1,21 +1,5 @@
 # Notes
 
-## Open questions
-- Is a service that's asleep in `sigwait` handling the signal? Without a pause, the tester can't see
-  which signals it's waiting for. For now it's taken to be, so that a sound one is never failed. One
-  that left the stop signal out isn't marked down for dying under load, unless its work or check fails.
-- Is it evidence enough of a quick request that the service and the work command each hold a socket
-  that they've only just opened, once the work command has been seen to call the service? Without a
-  pause, its ends can't be matched in time. For now it counts, or fast servers would go untested.
-
-The owner has settled these, and README.md gives their limits:
-- An open connection is enough to count as busy.
-- A prepared folder that holds the ready file is refused.
-- Only the scratch folder is searched for stray files.
-- The signal goes to the service's main process alone.
-- Status 0, death by the signal that was sent, and 128 plus that signal's number all pass. Dying of
-  it under load with no handler doesn't.
-
 ## Rules that must always hold
 1. The tester never signals a process that my service, my work command or my check didn't start,
    even one that has inherited the number of one that they did.

@@ -180,7 +180,8 @@ An open connection counts as busy even between requests, as an idle keep-alive o
 socket, /proc doesn't name the peer, so anyone's newly accepted connection counts while the work
 command holds any Unix socket, as Python's asyncio does. A request of a few milliseconds is over
 before /proc can name its ends. So once the work command has been seen to call the service, it's
-enough that each holds a socket that it has only just opened. Name a busy file if any of that matters.
+enough that each holds a socket that it has only just opened, though those two might lead elsewhere.
+Name a busy file if any of that matters.
 
 The work command is paused with SIGSTOP while the tester looks for its connections and sends the
 signal. As after Ctrl-Z, its calls such as `epoll_wait` then fail with EINTR, and it has to try them
@@ -223,7 +224,8 @@ all, and the exit code is 2.
 The tester can't tell your handler from a runtime's own. Node, Go and Java each install one that just
 ends the process. Any handler counts, even one that lets a second signal kill the service in the
 middle of its work. So such a service is caught only if the work command or the check then fails.
-The same goes for one that's asleep in `sigwait`, since the tester can't see which signals it awaits.
+A service that's asleep in `sigwait` is handling the signal too. The tester can't see which signals
+it awaits, so one that left the stop signal out isn't marked down for dying under load.
 
 Stray files are looked for only in the service's folder, so one that it leaves in /tmp isn't found.
 Java ignores `$TMPDIR`, and puts its temporary files there.
