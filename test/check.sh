@@ -62,13 +62,7 @@ fails 'sleep 600' 'was still running after 2s'
 fails 'yes ""' 'was still running after 2s'
 fails 'setsid sleep 600 & exit 143' 'exited with status 143'
 for name in SEGV TERM KILL; do fails "kill -$name \$\$" "died of SIG$name"; done
-
-# Its command repeats it.
-eval "set -- $(sed -n 's/^  repeat: //p' out)"
-shift
-mv failures first-failures
-card 1 "$@"
-expect_failures < first-failures
+expect_repeatable
 
 # A check can't hide litter.
 card 1 --trial idle:0s --ready output:ready --check 'rm "$SCRATCH/junk"' -- \
@@ -94,7 +88,7 @@ done
 card 3 --trial busy:0s --ready output:ready --work 'exit 1' --check 'touch ran; exit 1' -- \
   sh -c 'echo ready; exec sleep 600'
 [ ! -e ran ] || fail "an uncounted run was checked"
-diff - out <<'END' || fail "that isn't the report that was expected"
+expect_report <<'END'
 phase  grade     counted  twice  slowest  evidence
 busy   untested  0 of 1   0      -
 

@@ -35,5 +35,6 @@ kill -TERM "$tester"
 code=0
 wait "$tester" 2> /dev/null || code=$?
 [ "$code" = 143 ] || fail "the interrupted tester ended with $code"
-[ ! -s out ] && [ ! -e launched ] || fail "the interrupted tester went on"
+expect_no_report
+[ ! -e launched ] || fail "the interrupted tester went on"
 expect_nothing_left

@@ -20,7 +20,7 @@ expect_line out '^idle +A +2 of 2 '
 
 # Each attempt at a missed moment gets a copy too.
 card 3 --from prepared --trial startup:500ms --ready output:ready -- sh -c "$consumes"
-diff - out <<'END' || fail "that isn't the report that was expected"
+expect_report <<'END'
 phase    grade     counted  twice  slowest  evidence
 startup  untested  0 of 1   0      -
 
@@ -35,12 +35,8 @@ END
 # A new file is litter even in a copied folder, and the command that's printed repeats that.
 litters='echo more >> "data/my table" && touch data/junk || exit 9; echo ready; exec sleep 600'
 card 1 --from prepared --trial idle:0s --ready output:ready -- sh -c "$litters"
-printf '%s\n' 'C: idle, 0s in' '  left 1 stray file: data/junk' '  | ready' > junk
-expect_failures < junk
-eval "set -- $(sed -n 's/^  repeat: //p' out)"
-shift
-card 1 "$@"
-expect_failures < junk
+printf '%s\n' 'C: idle, 0s in' '  left 1 stray file: data/junk' '  | ready' | expect_failures
+expect_repeatable
 
 card 0 --from ./prepared/ --trial idle:0s --keep data --ready output:ready -- sh -c "$litters"
 expect_line out '^idle +A +1 of 1 '

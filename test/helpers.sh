@@ -32,6 +32,14 @@ card() {
   expect_nothing_left
 }
 
+# repeat_first_failure runs the command that's under the report's first failure, as `card 1` would.
+repeat_first_failure() {
+  eval "set -- $(sed -n 's/^  repeat: //p' out | head -n 1)"
+  [ "$1" = "$PROGRAM" ] || fail "the command to repeat a failure begins with $1"
+  shift
+  card 1 "$@"
+}
+
 # From here on, permissions hold for the tester and its commands even if this script is run by root.
 obey_permissions() {
   [ "$(id -u)" = 0 ] || return 0
@@ -46,14 +54,29 @@ obey_permissions() {
 expect_line() { grep -qE -- "$2" "$1" || fail "expected a line like '$2' in $1"; }
 expect_no_line() { ! grep -qE -- "$2" "$1" || fail "expected no line like '$2' in $1"; }
 
+# Checks that the whole report is just what's on standard input.
+expect_report() { diff - out || fail "that isn't the report that was expected"; }
+
+# expect_no_report [CASE] checks that there was none. CASE is for the message if there was.
+expect_no_report() { [ ! -s out ] || fail "${1:+$1: }a report was printed"; }
+
 # expect_work FINISHED DROPPED UNKNOWN checks the line directly under the overall grade.
 expect_work() {
   line="Work: $1 finished, $2 dropped, $3 unknown"
   [ "$(sed -n '/^Overall: /{n;p;}' out)" = "$line" ] || fail "expected '$line'"
 }
 
+list_failures() { sed '/^Untested$/,$d' out | sed -n '/^[A-F]: /,$p' | sed '/^  repeat: /,/^$/d'; }
+
 # Checks that the report's failures, less their commands, are just what's on standard input.
 expect_failures() {
-  sed '/^Untested$/,$d' out | sed -n '/^[A-F]: /,$p' | sed '/^  repeat: /,/^$/d' > failures
+  list_failures > failures
   diff - failures || fail "those aren't the failures that were expected"
+}
+
+# Checks that the command under the first failure gives just the failures that the report has now.
+expect_repeatable() {
+  list_failures > first-failures
+  repeat_first_failure
+  expect_failures < first-failures
 }

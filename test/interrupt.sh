@@ -44,7 +44,7 @@ for stage in rehearsal shutdown linger; do
     python3 -c "$interrupt" "$signal" "$cue" "$PROGRAM" --trial idle:0s --ready output:ready \
       --patience 5m --grace 5m --linger 5m -- sh "$PWD/service.sh" "$cue" "$stage" > out 2> err ||
       fail "$signal during the $stage"
-    [ ! -s out ] || fail "$signal during the $stage: a report was printed"
+    expect_no_report "$signal during the $stage"
     expect_nothing_left
   done
 done
@@ -60,7 +60,7 @@ for stage in work check; do
       --busy-file working --work "$work" --work-wait "$wait" --check "$stay" --patience 5m \
       --linger 10ms -- sh "$PWD/service.sh" "$cue" "$stage" > out 2> err ||
       fail "$signal during the $stage"
-    [ ! -s out ] || fail "$signal during the $stage: a report was printed"
+    expect_no_report "$signal during the $stage"
     expect_nothing_left
   done
 done

@@ -18,11 +18,7 @@ expect_line out "^busy, 2 trials: there's no --work command"
 expect_line out 'left 1 stray file: service.pid'
 
 # The report's command repeats the failure, and runs nothing else.
-repeat=$(sed -n 's/^  repeat: //p' out | head -n 1)
-eval "set -- $repeat"
-[ "$1" = "$PROGRAM" ] || fail "the command to repeat a failure begins with $1"
-shift
-card 1 "$@"
+repeat_first_failure
 expect_line out '^startup +C +1 of 1'
 expect_line out 'left 1 stray file: service.pid'
 expect_no_line out '^idle'

@@ -9,7 +9,7 @@ echo old > prepared/run/up
 card 2 --from prepared --trial idle:0s --keep current --ready file:current/up -- \
   sh -c 'ln -s run current; exec sleep 600'
 expect_line err 'run/up'
-[ ! -s out ] || fail "a report was printed"
+expect_no_report
 
 # Each of these leaves the copied file at current/up, and does nothing to show a sign of its own.
 cat > ways <<'END'
@@ -36,7 +36,7 @@ while read -r way; do
       if mkdir '$PWD/once' 2> /dev/null; then mkdir current; touch current/up; else $way; fi
       exec sleep 600" < /dev/null
     expect_line err "^report-card: can't use the prepared folder: \"prepared/run/up\": it's the --ready"
-    [ ! -s out ] || fail "$way: a report was printed"
+    expect_no_report "$way"
   done
 done < ready-ways
 

@@ -49,10 +49,8 @@ expect_delays '0s 25ms'
 
 # A failure in the timing run comes with a command that repeats it.
 expect_line out '^F: uncounted, timing run$'
-eval "set -- $(sed -n 's/^  repeat: //p' out | head -n 1)"
-shift
 : > runs
-card 1 "$@"
+repeat_first_failure
 expect_line out '^F: uncounted, aiming for busy, 2s in$'
 expect_line out '^  died of SIGSEGV before it was signaled$'
 

@@ -3,8 +3,6 @@
 set -eu
 . "$(dirname "$0")/helpers.sh"
 
-expect_report() { diff - out || fail "that isn't the report that was expected"; }
-
 # on_first_job CODE ACTION grades a service that does ACTION on its first job, and is fine after.
 on_first_job() {
   rm -rf once
@@ -50,13 +48,7 @@ F: uncounted, first run
   was still running after 1s, and had to be killed
   | ready
 END
-
-# Its command repeats it.
-eval "set -- $(sed -n 's/^  repeat: //p' out)"
-shift
-mv failures first-failures
-card 1 "$@"
-expect_failures < first-failures
+expect_repeatable
 
 card 1 --trial busy:0s --ready output:ready --work 'touch "$SCRATCH/job"' -- \
   sh -c 'trap "[ -e job ] && kill -SEGV $$; exit 0" TERM; echo ready; while :; do sleep 0.05; done'
@@ -120,9 +112,9 @@ END
 # A service that crashes before it's ready in the first run can't be tested at all.
 card 2 --ready output:ready -- sh -c 'kill -SEGV $$'
 expect_line err 'exited by itself'
-expect_report < /dev/null
+expect_no_report
 
 # One that's never ready can't either, even if it then has to be killed.
 card 2 --ready output:never --patience 300ms --grace 300ms -- "$samples/deaf.sh"
 expect_line err "didn't show output:never"
-expect_report < /dev/null
+expect_no_report

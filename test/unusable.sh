@@ -9,7 +9,7 @@ refused() {
   card 2 --from "$1" --trial idle:0s --ready "${3:-output:ready}" -- \
     sh -c 'touch "$1/launched"; echo ready; exec sleep 600' sh "$PWD"
   expect_line err "^report-card: can't use the prepared folder: $2"
-  [ ! -s out ] || fail "$1: a report was printed"
+  expect_no_report "$1"
   [ ! -e launched ] || fail "$1: the service was launched"
 }
 
@@ -55,7 +55,7 @@ rm "$odd"
 card 2 --from prepared --trial idle:0s --trial idle:0s --check "mkfifo $odd" --ready output:ready -- \
   sh -c 'echo ready; exec sleep 600'
 expect_line err "\"$odd\": it's a pipe"
-[ ! -s out ] || fail "a report was printed"
+expect_no_report
 rm "$odd"
 
 # No scratch folder is made inside the prepared one, even for a moment.
