@@ -3,15 +3,18 @@
 set -eu
 . "$(dirname "$0")/helpers.sh"
 
+write_numbered_service <<'END'
+if [ "$run" != "$1" ]; then echo ready; exec sleep 600; fi
+trap "echo stopping; $2" TERM
+echo ready
+while :; do sleep 0.05; done
+END
+
 # in_run CODE RUN ACTION grades a service that does ACTION when it's told to stop in that run, and is
 # good in the rest. Run 0 is the first, 1 to 4 miss the busy phase, and 5 hits the idle one.
 in_run() {
-  : > runs
   card "$1" --trial busy:0s --trial idle:0s --ready output:ready --work : --grace 2s --linger 10ms \
-    -- sh -c 'run=$(wc -l < "$1"); echo >> "$1"
-      if [ "$run" != "$2" ]; then echo ready; exec sleep 600; fi
-      trap "echo stopping; $3" TERM; echo ready; while :; do sleep 0.05; done' \
-    sh "$PWD/runs" "$2" "$3"
+    -- sh "$PWD/service.sh" "$2" "$3"
   expect_line out '^idle +A +1 of 1 '
   expect_line out '^busy +untested +0 of 1 '
 }

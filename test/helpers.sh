@@ -26,6 +26,7 @@ expect_nothing_left() {
 card() {
   expected=$1
   shift
+  : > runs  # A numbered service counts its launches in this.
   code=0
   "$PROGRAM" "$@" > out 2> err || code=$?
   [ "$code" = "$expected" ] || fail "$*: expected exit code $expected, but got $code"
@@ -39,6 +40,15 @@ repeat_first_failure() {
   shift
   card 1 "$@"
 }
+
+# Writes service.sh from standard input. There $run is the number of its launch in the latest `card`,
+# and is 0 in the first run.
+write_numbered_service() {
+  { echo "run=\$(wc -l < '$PWD/runs'); echo >> '$PWD/runs'"; cat; } > service.sh
+}
+
+# expect_runs COUNT checks how many times the latest `card` launched the numbered service.
+expect_runs() { [ "$(wc -l < runs)" = "$1" ] || fail "expected $1 runs, not $(wc -l < runs)"; }
 
 # From here on, permissions hold for the tester and its commands even if this script is run by root.
 obey_permissions() {

@@ -3,19 +3,20 @@
 set -eu
 . "$(dirname "$0")/helpers.sh"
 
-# by_run CODE MISSES ARGUMENTS... grades a service that numbers its runs, of which the ungraded one
-# is 0. Those in MISSES exit at once, and the others leave a file that's named after them.
+write_numbered_service <<'END'
+case " $1 " in *" $run "*) exit ;; esac
+touch "run-$run"
+echo ready
+exec sleep 600
+END
+
+# by_run CODE MISSES ARGUMENTS... grades a service whose runs in MISSES exit at once. The others leave
+# a file that's named after their number.
 by_run() {
   code=$1 misses=$2
   shift 2
-  : > runs
-  card "$code" --ready output:ready "$@" -- sh -c '
-    run=$(wc -l < "$1"); echo >> "$1"
-    case " $2 " in *" $run "*) exit ;; esac
-    touch "run-$run"; echo ready; exec sleep 600' sh "$PWD/runs" "$misses"
+  card "$code" --ready output:ready "$@" -- sh "$PWD/service.sh" "$misses"
 }
-
-expect_runs() { [ "$(wc -l < runs)" = "$1" ] || fail "expected $1 runs, not $(wc -l < runs)"; }
 
 # The first trial is good, and the second is bad on its last attempt.
 by_run 1 '2 3 4' --trial idle:0s --trial idle:1ms --keep run-1
@@ -37,19 +38,22 @@ expect_line out '^idle +A +1 of 2 '
 expect_line out '^idle, 1 trial: the service exited before it was signaled'
 expect_runs 6
 
+write_numbered_service <<'END'
+status=$(printf '%s\n' $1 | sed -n "$((run + 1))p")
+[ "$run" != 0 ] || sleep 2
+echo "run $run"
+[ "${status:--}" = - ] || exit "$status"
+touch junk
+echo ready
+exec sleep 600
+END
+
 # by_status STATUSES ARGUMENTS... grades a service whose runs exit at once with those statuses in
 # turn. For a `-`, and once they're used up, it gets ready and leaves a file.
 by_status() {
-  printf '%s\n' $1 > statuses
+  statuses=$1
   shift
-  : > runs
-  card 1 --ready output:ready "$@" -- sh -c '
-    run=$(wc -l < "$1/runs"); echo >> "$1/runs"
-    status=$(sed -n "$((run + 1))p" "$1/statuses")
-    [ "$run" != 0 ] || sleep 2
-    echo "run $run"
-    [ "${status:--}" = - ] || exit "$status"
-    touch junk; echo ready; exec sleep 600' sh "$PWD"
+  card 1 --ready output:ready "$@" -- sh "$PWD/service.sh" "$statuses"
 }
 
 # Each trial lists its first failed attempt alone, and a later hit that fails is listed too.

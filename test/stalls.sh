@@ -16,14 +16,19 @@ F: uncounted, aiming for idle, 10ms in
   didn't get ready within 2s
 END
 
+write_numbered_service <<'END'
+if [ "$run" = 0 ]; then echo ready; exec sleep 600; fi
+trap "$1" TERM
+echo loading
+while :; do sleep 0.05; done
+END
+
 # stalls CODE TRIAL ACTION grades a service that never gets ready after its first run, and does
-# ACTION when it's told to stop.
+# ACTION when it's told to stop. The trial isn't retried.
 stalls() {
-  : > runs
-  card "$1" --trial "$2" --ready output:ready --work 'sleep 600' --patience 2s --grace 2s -- sh -c '
-    echo >> "$1"; if [ "$(wc -l < "$1")" = 1 ]; then echo ready; exec sleep 600; fi
-    trap "$2" TERM; echo loading; while :; do sleep 0.05; done' sh "$PWD/runs" "$3"
-  [ "$(wc -l < runs)" = 2 ] || fail "$2 was retried"
+  card "$1" --trial "$2" --ready output:ready --work 'sleep 600' --patience 2s --grace 2s -- \
+    sh "$PWD/service.sh" "$3"
+  expect_runs 2
 }
 
 # fails ACTION [FAULT] tries each kind of trial that waits for the service.

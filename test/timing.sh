@@ -3,17 +3,15 @@
 set -eu
 . "$(dirname "$0")/helpers.sh"
 
-# This has a busy file from its job on. Its second launch also does $2 at its start, and $3 at its job.
-cat > service.sh <<'END'
-echo >> "$1"
-run=$(wc -l < "$1")
-[ "$run" != 2 ] || eval "$2"
+# This has a busy file from its job on. Its second launch also does $1 at its start, and $2 at its job.
+write_numbered_service <<'END'
+[ "$run" != 1 ] || eval "$1"
 sleep 0.2
 echo ready
 until [ -e job ]; do sleep 0.02; done
 trap 'exit 0' TERM
 mv job working
-[ "$run" != 2 ] || eval "$3"
+[ "$run" != 1 ] || eval "$2"
 while :; do sleep 0.05; done
 END
 
@@ -21,10 +19,9 @@ END
 timed() {
   on_start=$1 on_job=$2
   shift 2
-  : > runs
   card 1 --ready output:ready --work 'touch "$SCRATCH/job"' --busy-file working --keep working \
     --check 'echo >> checks; [ "$PHASE" != busy ]' --patience 3s "$@" -- \
-    sh "$PWD/service.sh" "$PWD/runs" "$on_start" "$on_job"
+    sh "$PWD/service.sh" "$on_start" "$on_job"
 }
 
 expect_delays() {
@@ -49,7 +46,6 @@ expect_delays '0s 25ms'
 
 # A failure in the timing run comes with a command that repeats it.
 expect_line out '^F: uncounted, timing run$'
-: > runs
 repeat_first_failure
 expect_line out '^F: uncounted, aiming for busy, 2s in$'
 expect_line out '^  died of SIGSEGV before it was signaled$'
@@ -57,6 +53,6 @@ expect_line out '^  died of SIGSEGV before it was signaled$'
 # There's none if the author chose the moments, or if the only one is 0s.
 timed : : --trial busy:10ms
 expect_delays 10ms
-[ "$(wc -l < runs)" = 2 ] || fail "--trial made a timing run"
+expect_runs 2
 timed : 'kill -SEGV $$' --rounds 1
 expect_no_line out 'timing run'
