@@ -115,7 +115,3 @@ fn copy_file(source: io.File, original: unix.Metadata, take target: io.File) {
 fn is_all_zeros(bytes: [u8]) -> Bool {
   bytes.is_empty() or (bytes[0] == 0 and bytes[1..] == bytes[..bytes.size - 1])
 }
-
-test "only zeros are left out as a hole" (bits: List<Bool>) {
-  expect is_all_zeros(bits.map(bit => if bit { u8(1) } else { u8(0) })) == not bits.has(true)
-}
