@@ -24,6 +24,19 @@ expect_line out '^busy +untested'
 expect_line out '3 missed moments retried'
 expect_line out '\| work: no such queue'
 
+# Without a work command there's nothing to be busy with.
+card 3 --trial busy:0s --ready output:ready -- sh -c 'echo ready; exec sleep 600'
+expect_report <<'END'
+phase  grade     counted  twice  slowest  evidence
+busy   untested  0 of 1   0      -
+
+Overall: untested
+
+Untested
+
+busy, 1 trial: there's no --work command
+END
+
 # A busy file that was there all along proves nothing.
 card 3 --trial busy:0s --patience 1s --ready output:ready --work 'sleep 600' --busy-file working -- \
   sh -c 'touch working; echo ready; exec sleep 600'

@@ -65,3 +65,26 @@ own_sign current/new 'ln -s run current; touch current/new'
 own_sign current 'ln -s run current'
 own_sign up 'rm run/up; echo new > up'
 own_sign up 'mv run/up up'
+
+# An old pid file can't be the sign, though the service would write it again.
+echo 4242 > prepared/service.pid
+card 2 --from prepared --trial idle:0s --ready file:service.pid -- \
+  sh -c 'echo $$ > service.pid; exec sleep 600'
+expect_line err 'service\.pid'
+expect_no_report
+
+# A copied busy file doesn't show that the service is at rest either.
+echo 'job 7' > prepared/working
+card 3 --from prepared --trial idle:0s --patience 2s --busy-file working --ready output:ready -- \
+  sh -c 'echo ready; exec sleep 600'
+expect_report <<'END'
+phase  grade     counted  twice  slowest  evidence
+idle   untested  0 of 1   0      -
+
+Overall: untested
+
+Untested
+
+idle, 1 trial: nothing showed that the service was in this phase
+  | ready
+END

@@ -22,6 +22,12 @@ expect_line out 'left 1 process running: sleep 600 \(pid [0-9]+, in another sess
 expect_line out 'left 1 lock held: service.lock \(by pid'
 expect_no_line out 'stray'
 
+# A survivor's lock is found when the main process dies of the signal, too.
+at_rest 1 --keep lock -- sh -c 'exec 9> lock; flock 9; setsid sleep 600 & echo ready; exec sleep 600'
+expect_line out '^idle +D'
+expect_line out 'left 1 process running'
+expect_line out 'left 1 lock held'
+
 at_rest 1 --grace 300ms -- "$samples/deaf.sh"
 expect_line out '^idle +F'
 expect_line out 'still running after 300ms'
@@ -68,3 +74,8 @@ card 0 --trial idle:0s --ready file:up --signal int -- sh -c '
 # Lasting data may be declared by a name that leads to it through a link.
 on_stop 1 'mkdir v1; ln -s v1 current; touch current/db current/db.tmp; exit' --keep current/db
 expect_line out 'left 1 stray file: v1/db.tmp$'
+
+# Following that link leaves its folder's permissions as they were, for the check to see.
+at_rest 0 --keep current/db --check '[ "$(stat -c %a "$SCRATCH/v1")" = 500 ]' -- \
+  sh -c 'mkdir v1; ln -s v1 current; touch current/db; chmod 500 v1; echo ready; exec sleep 600'
+expect_line out '^idle +A'

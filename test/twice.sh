@@ -23,3 +23,13 @@ expect_line out '^idle +A +1 of 1 +1 '
 
 card 0 --trial idle:0s:3s --ready output:ready -- sh -c 'echo ready; exec sleep 600'
 expect_line out '^idle +A +1 of 1 +0 '
+
+# The second signal is the chosen one too. It cuts this cleanup short, which one signal doesn't.
+card 1 --trial idle:0s --trial idle:0s:200ms --signal int --ready file:up -- sh -c "
+  trap 'trap - INT; for i in 1 2 3 4 5 6; do sleep 0.1; done; rm up; exit 0' INT
+  : > up; while :; do sleep 0.05; done"
+expect_line out '^idle +C +2 of 2 '
+expect_failures <<'END'
+C: idle, 0s in, and again 200ms later
+  left 1 stray file: up
+END

@@ -28,6 +28,18 @@ card 2 --ready output:never --patience 300ms --grace 300ms -- "$samples/deaf.sh"
 expect_line err "didn't show output:never"
 expect_no_report
 
+# One that's still loading when the patience runs out has its output quoted.
+card 2 --ready file:up --patience 500ms -- sh -c 'echo loading; exec sleep 600'
+expect_line err "didn't show file:up within 500ms"
+expect_line err '\| loading'
+expect_no_report
+
+# So does one that exits while the tester is looking for its port.
+for _ in $(seq 20); do
+  card 2 --ready "port:$PORT" -- sh -c 'sleep 0.02; echo no config; exit 1'
+  expect_line err '\| no config'
+done
+
 # This loses a signal that comes just after it's ready, as the first run's does.
 card 1 --trial idle:1s --grace 1s --ready output:ready -- \
   sh -c "trap '' TERM; echo ready; sleep 0.5; trap - TERM; exec sleep 600"

@@ -56,3 +56,16 @@ expect_delays 10ms
 expect_runs 2
 timed : 'kill -SEGV $$' --rounds 1
 expect_no_line out 'timing run'
+
+# A crash in the timing run alone fails a service whose every phase gets an A.
+card 1 --rounds 2 --ready output:ready --busy-file working \
+  --work 'if mkdir once 2> /dev/null; then touch "$SCRATCH/first"; else touch "$SCRATCH/job"; fi' \
+  -- sh -c "trap 'rm -f job working; exit 0' TERM; sleep 0.2; echo ready
+    while :; do [ -e first ] && kill -SEGV \$\$; [ -e job ] && mv job working; sleep 0.05; done"
+for phase in startup idle busy; do expect_line out "^$phase +A "; done
+expect_line out '^Overall: F'
+expect_failures <<'END'
+F: uncounted, timing run
+  died of SIGSEGV before it was signaled
+  | ready
+END
