@@ -7,4 +7,4 @@ limits src/main.stet
   may run anything
   only src/family may use ProcessControl
   only src/job may use exec.any_program
-  only src/proc, src/service may use system.Path.any_links
+  only src/proc, src/scratch may use system.Path.any_links

@@ -31,7 +31,7 @@ fn describe(process: Stat) -> Text {
 // Describes the file locks that the survivors hold, in the scratch folder or anywhere else. Call it
 // after `survivors`, which finds them.
 pub fn locks(service: Service) -> List<Text> {
-  scratch = "{service.scratch_name}/"
+  scratch = "{service.scratch.name}/"
   var locked = Set<(Int, Int)>(), described = List<Text>()
   for process in service.job.family.living() {
     pid = process.id.pid

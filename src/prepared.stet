@@ -5,14 +5,12 @@ import io
 import system
 import tasks
 import unix
+import ./scratch { Scratch }
 
 // Why the prepared folder can't be used. It names the path at fault.
 pub data Unusable { problem: Text }
 
 pub fn Unusable.at(path: Str, why: Str) -> Unusable { Unusable { problem: "\"{path}\": {why}" } }
-
-// The paths that were copied, and the modes that the folders among them have yet to be given.
-pub data Copied { paths: Set<Text> = Set(), folder_modes: Map<Text, Int> = Map() }
 
 // Making a scratch folder in the prepared one would change it, and the copy would never end.
 pub fn check_is_apart(from: Path) {
@@ -25,18 +23,25 @@ pub fn check_is_apart(from: Path) {
   }
 }
 
-pub fn copy_into(scratch: Path, from: Path) -> Copied {
+// Returns the paths that were copied.
+pub fn copy_into(scratch: Scratch, from: Path) -> Set<Text> {
   // No change can be made through a folder that was opened to read.
-  claim before io.Folder.open_to_edit(opened) { identical(opened, scratch) }
+  claim before io.Folder.open_to_edit(opened) { identical(opened, scratch.path) }
 
-  copied = copy_tree(io.Folder.open_to_read(from), scratch) catch io.Error(failure) {
+  copied = copy_tree(io.Folder.open_to_read(from), scratch.path) catch io.Error(failure) {
     fail Unusable { problem: "{failure}" }
   }
 
   // Otherwise a service that syncs its data would be timed on writing out the copy.
-  io.sync_tree(scratch)
-  copied
+  io.sync_tree(scratch.path)
+
+  // This comes last, since a folder's mode may keep it from being filled or synced.
+  scratch.set_folder_modes(copied.folder_modes)
+  copied.paths
 }
+
+// The paths that were copied, and the modes that the folders among them have yet to be given.
+data Copied { paths: Set<Text> = Set(), folder_modes: Map<Text, Int> = Map() }
 
 fn copy_tree(source: io.Folder, scratch: Path) -> Copied {
   var copied = Copied {}

@@ -1,10 +1,7 @@
 // One run of the service, in a scratch folder of its own.
 import error
 import exec
-import file_details
-import file_trees
 import io
-import system
 import tasks
 import unix
 import ./connections { Tracker }
@@ -12,18 +9,18 @@ import ./evidence { BusyFile, Load, Look, Meter, Work }
 import ./family { Family }
 import ./grading { CheckEnding, Dismissal, Exit, Phase, WorkEnding, WorkOutcome }
 import ./job { Job }
-import ./litter { Link, ScratchPath }
+import ./litter { ScratchPath }
 import ./options { Options }
 import ./prepared
 import ./proc
+import ./scratch { Scratch }
 
 // How often the tester looks at a service that it's waiting for.
 pub const poll_interval = 2ms
 
 pub type Service {
   pub readonly options: Options,
-  scratch: Path,
-  pub readonly scratch_name: Text,  // its absolute path, with no links in it
+  pub readonly scratch: Scratch,
   pub readonly copied: Set<Text>,  // the paths in it that came from the prepared folder
   namesakes: List<Original>,  // those of them that have the ready file's name, or the busy file's
   pub job: Job,
@@ -70,9 +67,10 @@ pub fn with_service<T: Owned, E>(options: Options, use: fn(edit Service) -> T fa
   claim before io.with_temp_folder(_) { options.from is none or prepared.check_is_apart returned _ }
 
   if options.from is some(from) { prepared.check_is_apart(from.path()) }
-  io.with_temp_folder(scratch => {
+  io.with_temp_folder(path => {
+    scratch = Scratch.at(path)
     var service = launch(options, scratch, fill(options, scratch)) catch e {
-      make_removable(scratch)
+      scratch.make_removable()
       fail e
     }
 
@@ -87,13 +85,13 @@ pub fn with_service<T: Owned, E>(options: Options, use: fn(edit Service) -> T fa
 }
 
 // Copies in the prepared folder, if there is one, and returns the paths that came from it.
-fn fill(options: Options, scratch: Path) -> Set<Text> {
+fn fill(options: Options, scratch: Scratch) -> Set<Text> {
   claim if options.from is none { succeeds and result.is_empty() }
   claim if succeeds and options.from is some(folder) {
     last prepared.copy_into(target, source) returned made
       and identical(target, scratch)
       and identical(source, folder.path())
-      and identical(result, made.paths)
+      and identical(result, made)
   }
 
   // A file that the tester put there is never taken for the service's sign of being ready.
@@ -103,12 +101,11 @@ fn fill(options: Options, scratch: Path) -> Set<Text> {
   copied = prepared.copy_into(scratch, from.path())
 
   // A service that was still starting could be counted as idle.
-  if options.ready is :file(sign) and copied.paths.has(sign.name) {
+  if options.ready is :file(sign) and copied.has(sign.name) {
     fail old_ready_file(options, sign.name)
   }
 
-  set_folder_modes(scratch, copied.folder_modes)
-  copied.paths
+  copied
 }
 
 fn old_ready_file(options: Options, path: Str) -> prepared.Unusable {
@@ -120,19 +117,19 @@ fn old_ready_file(options: Options, path: Str) -> prepared.Unusable {
 }
 
 // The service could bring any of these to a sign's path, by linking to its folder or moving that.
-fn find_namesakes(options: Options, scratch: Path, copied: Set<Text>) -> List<Original> {
+fn find_namesakes(options: Options, scratch: Scratch, copied: Set<Text>) -> List<Original> {
   var names = List<Text>()
   if options.ready is :file(sign) { names.push(last_name(sign.name)) }
   if options.busy_file is some(sign) { names.push(last_name(sign.name)) }
   copied.filter_map(path => {
     if not names.has(last_name(path)) { return none }
-    Original { path, metadata: try find_file(scratch, path) }
+    Original { path, metadata: try scratch.find_file(path) }
   })
 }
 
 fn last_name(path: Str) -> Str { path.cut_last('/').1 else path }
 
-fn launch(options: Options, scratch: Path, take copied: Set<Text>) -> Service {
+fn launch(options: Options, scratch: Scratch, take copied: Set<Text>) -> Service {
   claim if succeeds { identical(result.options, options) }
   claim if succeeds { identical(result.copied, old copied) }
   claim if succeeds { not result.was_ready and not result.has_had_work() }
@@ -143,16 +140,15 @@ fn launch(options: Options, scratch: Path, take copied: Set<Text>) -> Service {
     words[0] = "{io.real_path(".")}/{words[0]}"
   }
 
-  scratch_name = io.real_path(scratch)
   variables = [
-    exec.Variable { name: "SCRATCH", value: scratch_name },
-    exec.Variable { name: "TMPDIR", value: scratch_name },
+    exec.Variable { name: "SCRATCH", value: scratch.name },
+    exec.Variable { name: "TMPDIR", value: scratch.name },
   ]
 
   awaited: Text? = if options.ready is :output(text) { text } else { none }
   namesakes = find_namesakes(options, scratch, copied)
-  job = Job.start(words, scratch, variables, awaited)
-  Service { options, scratch, scratch_name, copied, namesakes, job, launched: Clock.monotonic() }
+  job = Job.start(words, scratch.path, variables, awaited)
+  Service { options, scratch, copied, namesakes, job, launched: Clock.monotonic() }
 }
 
 fn Service.sweep(edit self) {
@@ -165,115 +161,7 @@ fn Service.sweep(edit self) {
   _ = @job.sweep()
   @stop_work()
   job.kill_strays()
-  make_removable(@scratch)
-}
-
-fn make_removable(scratch: Path) { _ = tasks.uncanceled(forever, () => open_up(scratch)) }
-
-// Everything in the scratch folder, and the links among that which lead to something in it.
-pub data Files { paths: List<Text> = [], links: List<Link> = [] }
-
-// The folders keep their permissions, so that the author's commands see what the service left.
-pub fn Service.files(self) -> Files {
-  opened = open_up(@scratch)
-  links = opened.link_paths.filter_map(path => @link_at(path))
-  set_folder_modes(@scratch, opened.old_modes)
-  Files { paths: opened.paths, links }
-}
-
-// What's in the scratch folder, and the modes of the folders that had to be opened up.
-data Opened {
-  paths: List<Text> = [],
-  link_paths: List<Text> = [],
-  old_modes: Map<Text, Int> = Map(),
-}
-
-const owner_rights = 0o700
-
-// A folder that the service made private or read-only could otherwise be neither searched nor
-// removed.
-fn open_up(scratch: Path) -> Opened {
-  var opened = Opened {}
-  top = file_details.metadata(scratch, follow: true) else return opened
-  if (top.mode & owner_rights) != owner_rights {
-    file_details.chmod(scratch, top.mode | owner_rights)
-    opened.old_modes[""] = top.mode
-  }
-
-  // Unlike io.walk, this keeps the folders above open, which is much quicker in a deep tree.
-  var latest_folder = top
-  file_trees.walk_to_edit(scratch, entry => {
-    path = system.decode_file_name(entry.relative_path)
-    if entry.event is :failed(reason) {
-      // A work command that's still running may remove or replace a folder as it's being entered.
-      is_gone = reason is :missing | :not_folder
-        or (opened.paths.last() == path and is_no_longer(entry, latest_folder))
-      if not is_gone { fail file_trees.error_at(entry, reason) }
-    }
-
-    :found(kind) = entry.event else return :enter
-    if entry.name.is_empty() { return :enter }
-    if kind is :folder and file_trees.metadata_of(entry) is some(folder) {
-      latest_folder = folder
-      if (folder.mode & owner_rights) != owner_rights {
-        set_mode(entry, folder.mode | owner_rights)
-        opened.old_modes[path] = folder.mode
-      }
-    }
-
-    if kind is :link { opened.link_paths.push(path) }
-    opened.paths.push(path)
-    :enter
-  })
-
-  opened
-}
-
-fn set_folder_modes(scratch: Path, modes: Map<Text, Int>) {
-  if modes.is_empty() { return }
-  file_trees.walk_to_edit(scratch, entry => {
-    if entry.event is :leaving(..)
-        and modes.get(system.decode_file_name(entry.relative_path)) is some(mode) {
-      set_mode(entry, mode)
-    }
-
-    :enter
-  })
-}
-
-fn set_mode(entry: file_trees.WalkEntry, mode: Int) {
-  if FileControl.chmod_in(entry.folder, entry.name, mode) is :failed(reason)
-      and reason is not :missing {
-    fail file_trees.error_at(entry, reason)
-  }
-}
-
-fn is_no_longer(entry: file_trees.WalkEntry, folder: unix.Metadata) -> Bool {
-  match FileInfo.stat(:below(entry.folder, entry.name), false) {
-    :ok(now) => not now.is_same_file(folder) or now.kind is not :folder
-    :failed(reason) => reason is :missing
-  }
-}
-
-// Returns none if the link leads outside the scratch folder, to nothing, or round in a loop.
-fn Service.link_at(self, path: Str) -> Link? {
-  {
-    end = io.real_path(path_through_links(@scratch, path))
-    target = (try "{end}/".strip_prefix("{@scratch_name}/")).trim_suffix("/")
-    Link {
-      path,
-      target,
-      is_to_folder: (try io.stat(path_through_links(@scratch, path))).kind is :folder,
-    }
-  } catch e {
-    if e.reason is :denied | :missing | :not_folder | :invalid { return none } else { fail e }
-  }
-}
-
-// This is only for looking, since it follows the service's links wherever they lead.
-fn path_through_links(scratch: Path, name: Str) -> Path {
-  inside = scratch.inside(name) else panic("the name is of something in the scratch folder")
-  inside.any_links()
+  @scratch.make_removable()
 }
 
 // The command runs where the tester was run, so that its own files aren't taken for the service's.
@@ -283,7 +171,7 @@ pub fn Service.start_work(edit self, command: Str, look_before: Look) {
   }
 
   tracker = Tracker.new(@job.family.members)
-  variables = [exec.Variable { name: "SCRATCH", value: @scratch_name }]
+  variables = [exec.Variable { name: "SCRATCH", value: @scratch.name }]
   job = Job.start(["/bin/sh", "-c", "--", command], none, variables)
   @worker = Worker { job, look_before, tracker }
 }
@@ -346,7 +234,7 @@ pub fn Service.check(self, phase: Phase, work: WorkOutcome?) -> CheckEnding? {
 
   command = try @options.check
   variables = [
-    exec.Variable { name: "SCRATCH", value: @scratch_name },
+    exec.Variable { name: "SCRATCH", value: @scratch.name },
     exec.Variable { name: "PHASE", value: phase.name },
     exec.Variable { name: "WORK", value: work?.name else "" },
   ]
@@ -403,24 +291,6 @@ fn Service.listens_on(edit self, port: Int) -> Bool {
   connections.listens_on(@job.family.members, port)
 }
 
-// A look is also denied if a link on the way is removed just then, so a denial has to be repeated.
-const denials_to_believe = 5
-
-// Follows links on the way to `name`, but not one that has that name itself.
-fn find_file(scratch: Path, name: Str) -> unix.Metadata? {
-  var denials = 0
-  loop {
-    return file_details.metadata(path_through_links(scratch, name), follow: false) catch e {
-      // Where a folder above it should be, there's a link that goes round in a loop.
-      if e.reason is :invalid { return none }
-      if e.reason is not :denied { fail e }
-      denials += 1
-      if denials == denials_to_believe { fail e }
-      continue
-    }
-  }
-}
-
 // Returns the path that this was copied to, if it's a namesake that nobody has touched since.
 fn Service.untouched_copy(self, found: unix.Metadata) -> Text? {
   original = try @namesakes.first_where(namesake => {
@@ -432,22 +302,22 @@ fn Service.untouched_copy(self, found: unix.Metadata) -> Text? {
 
 fn Service.look_at_busy_file(self, sign: ScratchPath) -> BusyFile {
   claim if succeeds and result is :present {
-    find_file(_, sign.name) returned some(_) and Service.untouched_copy returned none
+    Scratch.find_file(_, sign.name) returned some(_) and Service.untouched_copy returned none
   }
 
-  found = find_file(@scratch, sign.name) else return :absent
+  found = @scratch.find_file(sign.name) else return :absent
   if @untouched_copy(found) is none { :present } else { :copied }
 }
 
 // Fails if that file came from the prepared folder.
 fn Service.has_ready_file(self, sign: ScratchPath) -> Bool {
   claim if succeeds and result {
-    find_file(_, sign.name) returned some(_)
+    Scratch.find_file(_, sign.name) returned some(_)
       and Service.untouched_copy returned none
       and Service.linked_copy returned none
   }
 
-  found = find_file(@scratch, sign.name) else return false
+  found = @scratch.find_file(sign.name) else return false
   if (@untouched_copy(found) else @linked_copy(sign, found)) is some(path) {
     fail old_ready_file(@options, path)
   }
@@ -459,12 +329,12 @@ fn Service.has_ready_file(self, sign: ScratchPath) -> Bool {
 fn Service.linked_copy(self, sign: ScratchPath, found: unix.Metadata) -> Text? {
   if found.kind is :file and found.links > 1 {
     for path in @copied {
-      if find_file(@scratch, path) is some(file) and file.is_same_file(found) { return path }
+      if @scratch.find_file(path) is some(file) and file.is_same_file(found) { return path }
     }
   }
 
   // A link to a folder, such as the current release, is a sign in itself.
-  link = try @link_at(sign.name)
+  link = try @scratch.link_at(sign.name)
   is_own_sign = found.kind is :link and link.is_to_folder
   if @copied.has(link.target) and not is_own_sign { link.target } else { none }
 }

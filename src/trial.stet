@@ -8,6 +8,7 @@ import ./litter
 import ./options { Options }
 import ./plan { Trial }
 import ./proc
+import ./scratch { Scratch }
 import ./service { Service, Stance, poll_interval, with_service }
 
 type Outcome = hit(Hit) | miss(Miss, Dismissal)
@@ -392,7 +393,7 @@ fn watch_shutdown(edit service: Service, trial: Trial, landing: Landing) -> Shut
   }
 
   claim if succeeds {
-    last Service.files returned files
+    last Scratch.files returned files
       and last litter.through_links(kept, links) returned lasting
       and identical(kept, old service.options.keep)
       and links == files.links
@@ -426,7 +427,7 @@ fn watch_shutdown(edit service: Service, trial: Trial, landing: Landing) -> Shut
 
   // What the service left is found before the wait for the work, and the check comes last.
   claim before Service.finish_work(_, _) {
-    leftovers.locks returned _ and Service.clear_away returned _ and Service.files returned _
+    leftovers.locks returned _ and Service.clear_away returned _ and Scratch.files returned _
   }
 
   claim before Service.check(_, phase, outcome) {
@@ -448,7 +449,7 @@ fn watch_shutdown(edit service: Service, trial: Trial, landing: Landing) -> Shut
   exit = service.clear_away()
 
   // The files are listed first, so that neither command can add litter or hide it in its wait.
-  files = service.files()
+  files = service.scratch.files()
   work = service.finish_work(outlasted_signal: landing.is_work_running)
   check = service.check(trial.phase, work.map(ending => ending.outcome()))
   lasting = litter.through_links(service.options.keep, files.links)
