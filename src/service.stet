@@ -3,13 +3,12 @@ import error
 import exec
 import io
 import tasks
-import unix
 import ./connections { Tracker }
+import ./copies { Copies }
 import ./evidence { BusyFile, Load, Look, Meter, Work }
 import ./family { Family }
 import ./grading { CheckEnding, Dismissal, Exit, Phase, WorkEnding, WorkOutcome }
 import ./job { Job }
-import ./litter { ScratchPath }
 import ./options { Options }
 import ./prepared
 import ./proc
@@ -21,8 +20,7 @@ pub const poll_interval = 2ms
 pub type Service {
   pub readonly options: Options,
   pub readonly scratch: Scratch,
-  pub readonly copied: Set<Text>,  // the paths in it that came from the prepared folder
-  namesakes: List<Original>,  // those of them that have the ready file's name, or the busy file's
+  pub readonly copies: Copies,
   pub job: Job,
   launched: MonotonicTime,
   pub readonly was_ready: Bool = false,
@@ -30,7 +28,7 @@ pub type Service {
   worker: Worker? = none,
 }
   claim every method { identical(@options, old @options) }
-  claim every method { identical(@copied, old @copied) }
+  claim every method { identical(@copies, old @copies) }
 
   // A service that has been ready never looks as if it were starting again.
   claim every method {
@@ -44,9 +42,6 @@ pub type Service {
 
 pub spec fn Service.has_had_work(self) -> Bool { @worker is not none }
 
-// Something that came from the prepared folder, as it was before the launch.
-data Original { path: Text, metadata: unix.Metadata }
-
 // The work command, and how the service was just before that started.
 type Worker { job: Job, look_before: Look, tracker: Tracker }
 
@@ -58,10 +53,10 @@ pub fn with_service<T: Owned, E>(options: Options, use: fn(edit Service) -> T fa
   // The service is launched once, and only when its own folder has been filled.
   claim launch.calls.size <= 1
   claim before launch(_, folder, copied) {
-    last fill(given, filled) returned paths
+    last copies.fill(given, filled) returned made
       and identical(given, options)
       and identical(filled, folder)
-      and identical(paths, copied)
+      and identical(made, copied)
   }
 
   claim before io.with_temp_folder(_) { options.from is none or prepared.check_is_apart returned _ }
@@ -69,7 +64,7 @@ pub fn with_service<T: Owned, E>(options: Options, use: fn(edit Service) -> T fa
   if options.from is some(from) { prepared.check_is_apart(from.path()) }
   io.with_temp_folder(path => {
     scratch = Scratch.at(path)
-    var service = launch(options, scratch, fill(options, scratch)) catch e {
+    var service = launch(options, scratch, copies.fill(options, scratch)) catch e {
       scratch.make_removable()
       fail e
     }
@@ -84,54 +79,9 @@ pub fn with_service<T: Owned, E>(options: Options, use: fn(edit Service) -> T fa
   })
 }
 
-// Copies in the prepared folder, if there is one, and returns the paths that came from it.
-fn fill(options: Options, scratch: Scratch) -> Set<Text> {
-  claim if options.from is none { succeeds and result.is_empty() }
-  claim if succeeds and options.from is some(folder) {
-    last prepared.copy_into(target, source) returned made
-      and identical(target, scratch)
-      and identical(source, folder.path())
-      and identical(result, made)
-  }
-
-  // A file that the tester put there is never taken for the service's sign of being ready.
-  claim if succeeds and options.ready is :file(path) { not result.has(path.name) }
-
-  from = options.from else return Set()
-  copied = prepared.copy_into(scratch, from.path())
-
-  // A service that was still starting could be counted as idle.
-  if options.ready is :file(sign) and copied.has(sign.name) {
-    fail old_ready_file(options, sign.name)
-  }
-
-  copied
-}
-
-fn old_ready_file(options: Options, path: Str) -> prepared.Unusable {
-  from = options.from else panic("only a prepared folder has old files")
-  prepared.Unusable.at(
-    "{from.text().trim_suffix("/")}/{path}",
-    "it's the --ready file, so the service would look ready before it had started",
-  )
-}
-
-// The service could bring any of these to a sign's path, by linking to its folder or moving that.
-fn find_namesakes(options: Options, scratch: Scratch, copied: Set<Text>) -> List<Original> {
-  var names = List<Text>()
-  if options.ready is :file(sign) { names.push(last_name(sign.name)) }
-  if options.busy_file is some(sign) { names.push(last_name(sign.name)) }
-  copied.filter_map(path => {
-    if not names.has(last_name(path)) { return none }
-    Original { path, metadata: try scratch.find_file(path) }
-  })
-}
-
-fn last_name(path: Str) -> Str { path.cut_last('/').1 else path }
-
-fn launch(options: Options, scratch: Scratch, take copied: Set<Text>) -> Service {
+fn launch(options: Options, scratch: Scratch, take copies: Copies) -> Service {
   claim if succeeds { identical(result.options, options) }
-  claim if succeeds { identical(result.copied, old copied) }
+  claim if succeeds { identical(result.copies, old copies) }
   claim if succeeds { not result.was_ready and not result.has_had_work() }
 
   // The author means ./service from where the tester was run, and not from the scratch folder.
@@ -146,9 +96,8 @@ fn launch(options: Options, scratch: Scratch, take copied: Set<Text>) -> Service
   ]
 
   awaited: Text? = if options.ready is :output(text) { text } else { none }
-  namesakes = find_namesakes(options, scratch, copied)
   job = Job.start(words, scratch.path, variables, awaited)
-  Service { options, scratch, copied, namesakes, job, launched: Clock.monotonic() }
+  Service { options, scratch, copies, job, launched: Clock.monotonic() }
 }
 
 fn Service.sweep(edit self) {
@@ -266,8 +215,9 @@ pub fn Service.has_been_ready(edit self) -> Bool {
   claim if succeeds and not old @was_ready {
     match @options.ready {
       :output(_) => Job.read_output called and result == @job.output.has_awaited
-      :file(path) =>
-        last Service.has_ready_file(_, sought) returned found and sought == path and result == found
+      :file(path) => last Copies.finds_ready_file(_, _, sought) returned found
+        and sought == path
+        and result == found
       :tcp_port(number) =>
         last Service.listens_on(_, sought) returned found and sought == number and result == found
     }
@@ -277,7 +227,7 @@ pub fn Service.has_been_ready(edit self) -> Bool {
   if not @was_ready {
     @was_ready = match @options.ready {
       :output(_) => @job.output.has_awaited
-      :file(path) => @has_ready_file(path)
+      :file(path) => @copies.finds_ready_file(@scratch, path)
       :tcp_port(number) => @listens_on(number)
     }
   }
@@ -289,54 +239,6 @@ pub fn Service.has_been_ready(edit self) -> Bool {
 fn Service.listens_on(edit self, port: Int) -> Bool {
   @job.family.refresh()
   connections.listens_on(@job.family.members, port)
-}
-
-// Returns the path that this was copied to, if it's a namesake that nobody has touched since.
-fn Service.untouched_copy(self, found: unix.Metadata) -> Text? {
-  original = try @namesakes.first_where(namesake => {
-    namesake.metadata.is_same_file(found) and namesake.metadata.changed == found.changed
-  })
-
-  original.path
-}
-
-fn Service.look_at_busy_file(self, sign: ScratchPath) -> BusyFile {
-  claim if succeeds and result is :present {
-    Scratch.find_file(_, sign.name) returned some(_) and Service.untouched_copy returned none
-  }
-
-  found = @scratch.find_file(sign.name) else return :absent
-  if @untouched_copy(found) is none { :present } else { :copied }
-}
-
-// Fails if that file came from the prepared folder.
-fn Service.has_ready_file(self, sign: ScratchPath) -> Bool {
-  claim if succeeds and result {
-    Scratch.find_file(_, sign.name) returned some(_)
-      and Service.untouched_copy returned none
-      and Service.linked_copy returned none
-  }
-
-  found = @scratch.find_file(sign.name) else return false
-  if (@untouched_copy(found) else @linked_copy(sign, found)) is some(path) {
-    fail old_ready_file(@options, path)
-  }
-
-  true
-}
-
-// Returns the copied path that `sign` leads to through links, whether symbolic or hard.
-fn Service.linked_copy(self, sign: ScratchPath, found: unix.Metadata) -> Text? {
-  if found.kind is :file and found.links > 1 {
-    for path in @copied {
-      if @scratch.find_file(path) is some(file) and file.is_same_file(found) { return path }
-    }
-  }
-
-  // A link to a folder, such as the current release, is a sign in itself.
-  link = try @scratch.link_at(sign.name)
-  is_own_sign = found.kind is :link and link.is_to_folder
-  if @copied.has(link.target) and not is_own_sign { link.target } else { none }
 }
 
 // Does the slow part of a look ahead of it, and returns the load.
@@ -391,13 +293,13 @@ pub fn Service.look(edit self, load: Load) -> Look {
   }
 
   claim if succeeds and result.busy_file is :present {
-    @options.busy_file is some(path) and Service.look_at_busy_file(_, path) returned :present
+    @options.busy_file is some(path) and Copies.look_at_busy_file(_, _, path) returned :present
   }
 
   work = @look_at_work()
   busy_file: BusyFile = match @options.busy_file {
     none => :undeclared
-    some(path) => @look_at_busy_file(path)
+    some(path) => @copies.look_at_busy_file(@scratch, path)
   }
 
   Look { has_been_ready: @has_been_ready(), load, busy_file, work }

@@ -400,7 +400,7 @@ fn watch_shutdown(edit service: Service, trial: Trial, landing: Landing) -> Shut
       and last litter.find(paths, declared, copied) returned found
       and paths == files.paths
       and identical(declared, lasting)
-      and identical(copied, old service.copied)
+      and identical(copied, old service.copies.paths)
       and result.litter == found
   }
 
@@ -461,7 +461,7 @@ fn watch_shutdown(edit service: Service, trial: Trial, landing: Landing) -> Shut
     was_signaled_twice,
     exit: if has_exited { exit } else { :hung },
     took,
-    litter: litter.find(files.paths, lasting, service.copied),
+    litter: litter.find(files.paths, lasting, service.copies.paths),
     locks,
     survivors,
     work,
