@@ -9,6 +9,7 @@ import ./family { Family }
 import ./grading { Exit }
 import ./output { Output }
 import ./proc
+import ./scratch { Scratch }
 
 // How long a process gets to disappear after SIGKILL.
 pub const kill_wait = 10s
@@ -74,6 +75,13 @@ pub fn Job.start(
   pipe = Exec.stream(child, :output) else panic("the output is a pipe")
   family = find_family(child)
   Job { child, pipe, family, output: Output.new(awaited_output) }
+}
+
+// Starts the work command or the check. It runs where the tester was run, so that its own files
+// aren't taken for the service's, and finds the service's folder in $SCRATCH.
+pub fn Job.start_shell(command: Str, scratch: Scratch, variables: [exec.Variable] = []) -> Job {
+  scratch_variable = exec.Variable { name: "SCRATCH", value: scratch.name }
+  Job.start(["/bin/sh", "-c", "--", command], none, [scratch_variable] + variables)
 }
 
 fn find_family(child: exec.Child) -> Family {

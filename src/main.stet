@@ -7,6 +7,7 @@ import system
 import tasks
 import unix
 import ./card { Card, UncountedFailure }
+import ./check
 import ./family { Family }
 import ./grading { Dismissal, Phase }
 import ./job
@@ -17,6 +18,7 @@ import ./rehearsal
 import ./report
 import ./service { Service }
 import ./trial
+import ./worker { Worker }
 
 // A signal that the tester sends by number always goes with the process's start time.
 claim never uses ProcessControl.signal except [ProcessControl.signal_exact]
@@ -33,11 +35,11 @@ claim never uses Exec.signal except [job.Job.sweep, job.kill_strays]
 claim never uses Exec.adopt_orphans except [job.adopt_strays]
 
 // Only the work command is ever paused.
-claim never uses Family.pause except [Service.pause_work, Service.follow_work]
-claim never uses Family.resume except [Service.resume_work, Service.follow_work]
+claim never uses Family.pause except [Service.pause_work, Worker.follow]
+claim never uses Family.resume except [Service.resume_work, Worker.follow]
 
 // Every command is started for a service, and is swept away with it or before it.
-claim never uses job.Job.start except [service.launch, Service.start_work, Service.check]
+claim never uses job.Job.start except [service.launch, Service.start_work, check.run]
 claim never uses service.launch except [service.with_service]
 
 // Every run is the first run, the timing run or an attempt at a trial.

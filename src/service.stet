@@ -3,16 +3,17 @@ import error
 import exec
 import io
 import tasks
-import ./connections { Tracker }
+import ./connections
 import ./copies { Copies }
 import ./evidence { BusyFile, Load, Look, Meter, Work }
 import ./family { Family }
-import ./grading { CheckEnding, Dismissal, Exit, Phase, WorkEnding, WorkOutcome }
+import ./grading { Dismissal, Exit, WorkEnding }
 import ./job { Job }
 import ./options { Options }
 import ./prepared
 import ./proc
 import ./scratch { Scratch }
+import ./worker { Worker }
 
 // How often the tester looks at a service that it's waiting for.
 pub const poll_interval = 2ms
@@ -28,6 +29,7 @@ pub type Service {
   worker: Worker? = none,
 }
   claim every method { identical(@options, old @options) }
+  claim every method { identical(@scratch, old @scratch) }
   claim every method { identical(@copies, old @copies) }
 
   // A service that has been ready never looks as if it were starting again.
@@ -41,9 +43,6 @@ pub type Service {
   }
 
 pub spec fn Service.has_had_work(self) -> Bool { @worker is not none }
-
-// The work command, and how the service was just before that started.
-type Worker { job: Job, look_before: Look, tracker: Tracker }
 
 // Launches the service and calls `use`. However that ends, the service's processes and its folder
 // are gone afterward.
@@ -113,16 +112,12 @@ fn Service.sweep(edit self) {
   @scratch.make_removable()
 }
 
-// The command runs where the tester was run, so that its own files aren't taken for the service's.
-pub fn Service.start_work(edit self, command: Str, look_before: Look) {
+pub fn Service.start_work(edit self, look_before: Look) {
   claim if succeeds {
     @worker is some(worker) and worker.look_before == look_before
   }
 
-  tracker = Tracker.new(@job.family.members)
-  variables = [exec.Variable { name: "SCRATCH", value: @scratch.name }]
-  job = Job.start(["/bin/sh", "-c", "--", command], none, variables)
-  @worker = Worker { job, look_before, tracker }
+  @worker = Worker.start(@options, @scratch, @job.family.members, look_before)
 }
 
 pub fn Service.stop_work(edit self) {
@@ -163,34 +158,11 @@ pub fn Service.finish_work(edit self, outlasted_signal: Bool) -> WorkEnding? {
   }
 
   edit worker = @worker else return none
-  exit = worker.job.finish(@options.work_wait)
-  WorkEnding { outlasted_signal, exit, last_output: worker.job.output.last_lines() }
+  worker.finish(@options.work_wait, outlasted_signal)
 }
 
 pub fn Service.last_work_output(self) -> List<Text> {
   if @worker is some(worker) { worker.job.output.last_lines() } else { [] }
-}
-
-// Runs the author's check, if there is one, and clears away all that it starts.
-pub fn Service.check(self, phase: Phase, work: WorkOutcome?) -> CheckEnding? {
-  claim if succeeds { (result is none) == (@options.check is none) }
-  claim if succeeds and result is some(check) {
-    last Job.finish returned exit and check.exit == exit
-  }
-
-  claim Job.start.calls.size <= 1
-  claim after Job.start(_, _, _, _) returned _ { Job.sweep called }
-
-  command = try @options.check
-  variables = [
-    exec.Variable { name: "SCRATCH", value: @scratch.name },
-    exec.Variable { name: "PHASE", value: phase.name },
-    exec.Variable { name: "WORK", value: work?.name else "" },
-  ]
-
-  var job = Job.start(["/bin/sh", "-c", "--", command], none, variables)
-  exit = job.finish(@options.patience)
-  CheckEnding { patience: @options.patience, exit, last_output: job.output.last_lines() }
 }
 
 pub fn Service.age(self) -> Duration { Clock.monotonic() - @launched }
@@ -244,7 +216,7 @@ fn Service.listens_on(edit self, port: Int) -> Bool {
 // Does the slow part of a look ahead of it, and returns the load.
 pub fn Service.survey(edit self) -> Load {
   load = @measure_load()
-  @follow_work()
+  if edit @worker is some(worker) { worker.follow(@job.family.members) }
   load
 }
 
@@ -261,27 +233,6 @@ fn Service.measure_load(edit self) -> Load {
   @meter.measure(@age(), cpu_time, is_runnable)
 }
 
-// Finds the work command's processes and connections.
-fn Service.follow_work(edit self) {
-  claim before Family.pause(paused) {
-    old @worker is some(worker) and paused.founder == worker.job.family.founder
-  }
-
-  edit worker = @worker else return
-  edit clients = worker.job.family
-  clients.refresh()
-  if @options.busy_file is not none or not connections.holds_any(clients.members) { return }
-
-  // Otherwise a quick request's socket would be gone before it could be identified.
-  needs_pause = not worker.tracker.has_called
-  if needs_pause { clients.pause() }
-  worker.tracker.identify(@job.family.members, clients.members)
-  if needs_pause { clients.resume() }
-
-  // A loop of requests may have moved on to another process.
-  clients.refresh()
-}
-
 // This is quick, so that what it sees is still true an instant later.
 pub fn Service.look(edit self, load: Load) -> Look {
   claim if succeeds {
@@ -296,34 +247,13 @@ pub fn Service.look(edit self, load: Load) -> Look {
     @options.busy_file is some(path) and Copies.look_at_busy_file(_, _, path) returned :present
   }
 
-  work = @look_at_work()
+  work: Work? = if edit @worker is some(worker) { worker.look(@job.family.members) } else { none }
   busy_file: BusyFile = match @options.busy_file {
     none => :undeclared
     some(path) => @copies.look_at_busy_file(@scratch, path)
   }
 
   Look { has_been_ready: @has_been_ready(), load, busy_file, work }
-}
-
-fn Service.look_at_work(edit self) -> Work? {
-  // A change is measured from how the service really was before the work.
-  claim if succeeds and result is some(work) {
-    old @worker is some(worker)
-      and work.load_before == worker.look_before.load
-      and work.busy_file_before == worker.look_before.busy_file
-      and (not work.is_connected or Tracker.is_serving returned true)
-  }
-
-  edit worker = @worker else return none
-  _ = worker.job.read_output()  // If it has just ended, this says why.
-  is_connected = @options.busy_file is none
-    and worker.tracker.is_serving(@job.family.members, worker.job.family.members)
-  Work {
-    is_running: not worker.job.family.living().is_empty(),
-    is_connected,
-    load_before: worker.look_before.load,
-    busy_file_before: worker.look_before.busy_file,
-  }
 }
 
 // The main process and its threads at one moment, which say how it would take a signal.

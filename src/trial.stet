@@ -1,5 +1,6 @@
 // Runs a trial: waits for its moment, signals the service, and records how it shuts down.
 import ./card { Card, Hit, Miss, MissReason, UncountedFailure }
+import ./check
 import ./defense
 import ./evidence { Evidence, Look }
 import ./grading { Dismissal, Exit, Phase, Shutdown }
@@ -244,13 +245,12 @@ fn is_ready(edit service: Service) -> Bool {
 // The service gets to settle first, so that a change in it can be put down to the work. One that
 // never does can still be seen to be busy, though not by its load.
 fn start_work(edit service: Service) {
-  command = copy service.options.work else panic("a busy trial isn't attempted without work")
   deadline = service.age() + service.options.patience
   look = wait_for(edit service, :idle, deadline) catch MissReason.never_seen {
     look_now(edit service)
   }
 
-  service.start_work(command, look)
+  service.start_work(look)
 }
 
 fn look_now(edit service: Service) -> Look {
@@ -420,7 +420,7 @@ fn watch_shutdown(edit service: Service, trial: Trial, landing: Landing) -> Shut
   }
 
   claim if succeeds {
-    Service.check.calls.size == 1 and last Service.check returned check and result.check == check
+    check.run.calls.size == 1 and last check.run returned checked and result.check == checked
   }
 
   claim if succeeds { (result.check is none) == (service.options.check is none) }
@@ -430,8 +430,9 @@ fn watch_shutdown(edit service: Service, trial: Trial, landing: Landing) -> Shut
     leftovers.locks returned _ and Service.clear_away returned _ and Scratch.files returned _
   }
 
-  claim before Service.check(_, phase, outcome) {
-    phase == trial.phase
+  claim before check.run(_, folder, phase, outcome) {
+    identical(folder, old service.scratch)
+      and phase == trial.phase
       and last Service.finish_work returned work
       and outcome == work.map(ending => ending.outcome())
   }
@@ -451,7 +452,8 @@ fn watch_shutdown(edit service: Service, trial: Trial, landing: Landing) -> Shut
   // The files are listed first, so that neither command can add litter or hide it in its wait.
   files = service.scratch.files()
   work = service.finish_work(outlasted_signal: landing.is_work_running)
-  check = service.check(trial.phase, work.map(ending => ending.outcome()))
+  outcome = work.map(ending => ending.outcome())
+  checked = check.run(service.options, service.scratch, trial.phase, outcome)
   lasting = litter.through_links(service.options.keep, files.links)
   Shutdown {
     phase: trial.phase,
@@ -465,6 +467,6 @@ fn watch_shutdown(edit service: Service, trial: Trial, landing: Landing) -> Shut
     locks,
     survivors,
     work,
-    check,
+    check: checked,
   }
 }
