@@ -15,6 +15,8 @@ import ./proc
 import ./scratch { Scratch }
 import ./worker { Worker }
 
+part service/looks, service/stopping
+
 // How often the tester looks at a service that it's waiting for.
 pub const poll_interval = 2ms
 
@@ -179,157 +181,4 @@ pub fn Service.wait(edit self, time: Duration) {
     nap = if has_printed { 0s } else { min(deadline - Clock.monotonic(), 500us) }
     if tasks.sleep(nap) is not :woke { fail error.other("interrupted") }
   }
-}
-
-// Whether it has ever shown its sign of being ready.
-pub fn Service.has_been_ready(edit self) -> Bool {
-  claim if succeeds { result == @was_ready }
-  claim if succeeds and not old @was_ready {
-    match @options.ready {
-      :output(_) => Job.read_output called and result == @job.output.has_awaited
-      :file(path) => last Copies.finds_ready_file(_, _, sought) returned found
-        and sought == path
-        and result == found
-      :tcp_port(number) =>
-        last Service.listens_on(_, sought) returned found and sought == number and result == found
-    }
-  }
-
-  _ = @job.read_output()
-  if not @was_ready {
-    @was_ready = match @options.ready {
-      :output(_) => @job.output.has_awaited
-      :file(path) => @copies.finds_ready_file(@scratch, path)
-      :tcp_port(number) => @listens_on(number)
-    }
-  }
-
-  @was_ready
-}
-
-// Another program that listens on the same port doesn't count.
-fn Service.listens_on(edit self, port: Int) -> Bool {
-  @job.family.refresh()
-  connections.listens_on(@job.family.members, port)
-}
-
-// Does the slow part of a look ahead of it, and returns the load.
-pub fn Service.survey(edit self) -> Load {
-  load = @measure_load()
-  if edit @worker is some(worker) { worker.follow(@job.family.members) }
-  load
-}
-
-// Measures the load of all its processes.
-fn Service.measure_load(edit self) -> Load {
-  if not @has_been_ready() { return :unclear }
-  @job.family.refresh()
-  var cpu_time = 0s
-  for member in @job.family.members { cpu_time += member.cpu_time }
-  is_runnable = @job.family.members.any(member => {
-    proc.threads(member.id.pid).any(thread => thread.state == 'R')
-  })
-
-  @meter.measure(@age(), cpu_time, is_runnable)
-}
-
-// This is quick, so that what it sees is still true an instant later.
-pub fn Service.look(edit self, load: Load) -> Look {
-  claim if succeeds {
-    Service.has_been_ready called and result.has_been_ready == @was_ready
-  }
-
-  claim if succeeds {
-    result.load == load and (result.work is not none) == @has_had_work()
-  }
-
-  claim if succeeds and result.busy_file is :present {
-    @options.busy_file is some(path) and Copies.look_at_busy_file(_, _, path) returned :present
-  }
-
-  work: Work? = if edit @worker is some(worker) { worker.look(@job.family.members) } else { none }
-  busy_file: BusyFile = match @options.busy_file {
-    none => :undeclared
-    some(path) => @copies.look_at_busy_file(@scratch, path)
-  }
-
-  Look { has_been_ready: @has_been_ready(), load, busy_file, work }
-}
-
-// The main process and its threads at one moment, which say how it would take a signal.
-pub data Stance { main: proc.Stat, threads: List<proc.Stat> }
-
-// Returns none if the main process has exited.
-pub fn Service.stance(self) -> Stance? {
-  main = try @job.family.living_founder()
-  Stance { main, threads: proc.threads_with_waits(main.id.pid) }
-}
-
-// Sends the signal that tells it to stop, and returns whether it was still there to get it.
-pub fn Service.tell_to_stop(self) -> Bool { @job.family.signal_founder(@options.signal.kind) }
-
-pub fn Service.has_yet_to_take_signal(self) -> Bool {
-  @job.family.living_founder() is some(main)
-    and proc.is_pending(main.id.pid, @options.signal.kind.number)
-}
-
-// Returns whether its main process exited within that time.
-pub fn Service.wait_for_exit(edit self, limit: Duration) -> Bool {
-  deadline = Clock.monotonic() + limit
-  while @is_running() {
-    if Clock.monotonic() >= deadline { return false }
-    @wait(min(poll_interval, deadline - Clock.monotonic()))
-  }
-
-  true
-}
-
-// Gives its children their time to exit, once its main process is gone.
-pub fn Service.wait_for_children(edit self) {
-  deadline = @age() + @options.linger
-  while not @job.has_ended() and @age() < deadline { @wait(poll_interval) }
-}
-
-// Kills whatever the service has left running, and returns how its main process ended.
-pub fn Service.clear_away(edit self) -> Exit {
-  claim before Job.sweep(swept) { identical(swept, old @job) }
-  claim if succeeds { last Job.sweep returned some(ending) and result == ending }
-
-  exit = @job.sweep() else panic("nothing has swept the service yet")
-  job.kill_strays()
-  exit
-}
-
-// Stops a run that counts toward no phase. It gets as long as a graded one, since killing it or its
-// children could leave something outside its folder that would spoil the next trial.
-pub fn Service.dismiss(edit self, has_stalled: Bool = false) -> Dismissal {
-  claim if succeeds { (result.stalled_for is not none) == has_stalled }
-  claim if succeeds { result.was_signaled == Service.tell_to_stop returned true }
-  claim if succeeds { result.signal == @options.signal.kind.number }
-
-  // A service that had to be killed has hung, and any other is judged on how it really ended.
-  claim if succeeds and Service.kill_main called { result.exit == :hung }
-  claim if succeeds and Service.kill_main never called {
-    last Job.sweep returned some(ending) and result.exit == ending
-  }
-
-  was_signaled = @tell_to_stop()
-  has_hung = was_signaled and not @wait_for_exit(@options.grace)
-  if has_hung { @kill_main() }
-  @stop_work()
-  @wait_for_children()
-  exit = @job.sweep() else panic("nothing has swept the service yet")
-  Dismissal {
-    signal: u8(@options.signal.kind.number),
-    grace: @options.grace,
-    was_signaled,
-    stalled_for: if has_stalled { @options.patience } else { none },
-    exit: if has_hung { :hung } else { exit },
-    last_output: @job.output.last_lines(),
-  }
-}
-
-// Kills the main process alone, as a supervisor would once the grace period is over.
-pub fn Service.kill_main(edit self) {
-  if @job.family.signal_founder(:kill) { _ = @wait_for_exit(job.kill_wait) }
 }
