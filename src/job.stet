@@ -14,6 +14,14 @@ import ./scratch { Scratch }
 // How long a process gets to disappear after SIGKILL.
 pub const kill_wait = 10s
 
+// How long the tester sleeps when no command has printed anything. A command that fills its pipe
+// meanwhile is held up for the rest of this, and the service would be timed on that.
+const output_nap = 500us
+
+// How often the tester looks for the end of a command that it's finishing or killing. Every run
+// waits for that, and it usually takes only a few milliseconds.
+const exit_interval = 1ms
+
 // The most that a pipe can hold, unless root has raised the system's limit.
 const pipe_capacity = 1 << 20
 
@@ -121,7 +129,7 @@ pub fn Job.finish(edit self, limit: Duration) -> Exit {
       and result == if was_running { :hung } else { ending }
   }
 
-  has_exited = @wait_for_exit(limit) catch e {
+  has_exited = @wait_for_exit(limit, exit_interval, () => false) catch e {
     _ = @sweep()
     fail e
   }
@@ -131,7 +139,27 @@ pub fn Job.finish(edit self, limit: Duration) -> Exit {
   if has_exited { exit } else { :hung }
 }
 
-fn Job.wait_for_exit(edit self, limit: Duration) -> Bool {
+// Lets time pass, and keeps reading the output, so that a full pipe doesn't hold the command up.
+// `read_other` does the same for any command that's running beside it.
+pub fn Job.wait(edit self, time: Duration, read_other: fn() -> Bool) {
+  deadline = Clock.monotonic() + time
+  while Clock.monotonic() < deadline {
+    has_printed = @read_output()
+    has_other_printed = read_other()
+    nap = if has_printed or has_other_printed { 0s } else { output_nap }
+    if tasks.sleep(min(nap, deadline - Clock.monotonic())) is not :woke {
+      fail error.other("interrupted")
+    }
+  }
+}
+
+// Returns whether the command's own process ended within `limit`. It looks once every `interval`.
+pub fn Job.wait_for_exit(
+  edit self,
+  limit: Duration,
+  interval: Duration,
+  read_other: fn() -> Bool,
+) -> Bool {
   claim if succeeds {
     last Job.is_running returned was_running and result == not was_running
   }
@@ -139,8 +167,7 @@ fn Job.wait_for_exit(edit self, limit: Duration) -> Bool {
   deadline = Clock.monotonic() + limit
   while @is_running() {
     if Clock.monotonic() >= deadline { return false }
-    nap = if @read_output() { 0s } else { 1ms }
-    if tasks.sleep(nap) is not :woke { fail error.other("interrupted") }
+    @wait(min(interval, deadline - Clock.monotonic()), read_other)
   }
 
   true
@@ -184,6 +211,6 @@ fn Job.kill_family(edit self) {
     }
 
     @family.kill()
-    _ = tasks.sleep(1ms)
+    _ = tasks.sleep(exit_interval)
   }
 }

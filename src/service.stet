@@ -1,8 +1,6 @@
 // One run of the service, in a scratch folder of its own.
-import error
 import exec
 import io
-import tasks
 import ./connections
 import ./copies { Copies }
 import ./evidence { BusyFile, Load, Look, Meter, Work }
@@ -172,13 +170,16 @@ pub fn Service.age(self) -> Duration { Clock.monotonic() - @launched }
 // Whether its main process is still running.
 pub fn Service.is_running(self) -> Bool { @job.is_running() }
 
-// Lets time pass, and keeps reading the output, so that a full pipe doesn't hold the service up.
+// Lets time pass, and keeps reading its output and the work command's.
 pub fn Service.wait(edit self, time: Duration) {
-  deadline = Clock.monotonic() + time
-  while Clock.monotonic() < deadline {
-    var has_printed = @job.read_output()
-    if edit @worker is some(worker) and worker.job.read_output() { has_printed = true }
-    nap = if has_printed { 0s } else { min(deadline - Clock.monotonic(), 500us) }
-    if tasks.sleep(nap) is not :woke { fail error.other("interrupted") }
-  }
+  @job.wait(time, () => read_work_output(edit @worker))
+}
+
+// Returns whether its main process exited within that time.
+pub fn Service.wait_for_exit(edit self, limit: Duration) -> Bool {
+  @job.wait_for_exit(limit, poll_interval, () => read_work_output(edit @worker))
+}
+
+fn read_work_output(edit worker: Worker?) -> Bool {
+  edit worker is some(started) and started.job.read_output()
 }

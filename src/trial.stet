@@ -12,6 +12,10 @@ import ./proc
 import ./scratch { Scratch }
 import ./service { Service, Stance, poll_interval, with_service }
 
+// How often the tester looks at how the service is taking its first signal. A second one has to
+// wait for that, so this is well under the shortest planned gap, of 1ms.
+const signal_interval = 100us
+
 type Outcome = hit(Hit) | miss(Miss, Dismissal)
 
 // Makes the attempts in turn until one hits its phase, and adds the result to the card.
@@ -363,7 +367,7 @@ fn carries_on(edit service: Service, when_signaled: proc.Stat, deadline: Duratio
     threads = proc.threads(when_signaled.id.pid)
     main = service.job.family.living_founder() else return false
     if defense.has_carried_on(when_signaled, main, threads) { return true }
-    service.wait(100us)
+    service.wait(signal_interval)
   }
 
   false
@@ -372,7 +376,10 @@ fn carries_on(edit service: Service, when_signaled: proc.Stat, deadline: Duratio
 // Returns whether the service was still there to get a second signal. The gap starts once it has
 // taken the first, since the kernel would merge two that were waiting together.
 fn signal_again(edit service: Service, gap: Duration, deadline: Duration) -> Bool {
-  while service.has_yet_to_take_signal() and service.age() < deadline { service.wait(100us) }
+  while service.has_yet_to_take_signal() and service.age() < deadline {
+    service.wait(signal_interval)
+  }
+
   if service.age() + gap >= deadline { return false }
   not service.wait_for_exit(gap) and service.tell_to_stop()
 }

@@ -9,17 +9,6 @@ pub fn Service.has_yet_to_take_signal(self) -> Bool {
     and proc.is_pending(main.id.pid, @options.signal.kind.number)
 }
 
-// Returns whether its main process exited within that time.
-pub fn Service.wait_for_exit(edit self, limit: Duration) -> Bool {
-  deadline = Clock.monotonic() + limit
-  while @is_running() {
-    if Clock.monotonic() >= deadline { return false }
-    @wait(min(poll_interval, deadline - Clock.monotonic()))
-  }
-
-  true
-}
-
 // Gives its children their time to exit, once its main process is gone.
 pub fn Service.wait_for_children(edit self) {
   deadline = @age() + @options.linger
