@@ -141,8 +141,8 @@ fn is_calling(server: Sockets, client: Sockets) -> Bool {
 pub type Tracker {
   before: Sockets,
   pub readonly has_called: Bool = false,  // whether the client was ever seen to call the server
-  identified: List<Handle> = [],  // the server's ends of its connections from the client
-  last_held: Set<Int>? = none,  // both sides' inodes, if the latest `is_serving` listed them
+  identified: List<Handle> = [],          // the server's ends of its connections from the client
+  last_held: Set<Int>? = none,            // both sides' inodes, if the latest `observe` listed them
 }
 
 // Call this before the client starts.
@@ -159,18 +159,29 @@ pub fn Tracker.identify(edit self, server: [Stat], client: [Stat]) {
   if is_calling(server_ends, client_ends) { @has_called = true }
 }
 
-// Whether the server holds a connection from the client right now. A quick request is over before
-// it can be identified. So once the client has been seen to call the server, it's enough that each
-// holds a socket that it has only just opened.
-pub fn Tracker.is_serving(edit self, server: [Stat], client: [Stat]) -> Bool {
-  last_held = @last_held.take()
+// The two kinds of evidence that the server holds a connection from the client.
+pub type Contact =
+  | identified   // it still holds one that `identify` found
+  | just_opened  // each side holds a new socket, and the client has called the server before
+
+// Returns the evidence of a connection right now, and notes the sockets for the next call.
+pub fn Tracker.observe(edit self, server: [Stat], client: [Stat]) -> Contact? {
+  held_before = @last_held.take()
   client_ends = handles_of(client)
-  if not client_ends.is_empty() and @identified.any(end => end.is_still_held()) { return true }
-  if not @has_called { return false }
+  if @holds_identified(client_ends) { return :identified }
+  if not @has_called { return none }
 
   server_ends = handles_of(server)
   @last_held = Set.of((client_ends + server_ends).map(end => end.inode))
-  earlier = last_held else return false
-  client_ends.any(end => not earlier.has(end.inode))
-    and server_ends.any(end => not earlier.has(end.inode) and end.is_still_held())
+  if both_have_new(server_ends, client_ends, try held_before) { :just_opened } else { none }
+}
+
+fn Tracker.holds_identified(self, client_ends: [Handle]) -> Bool {
+  not client_ends.is_empty() and @identified.any(end => end.is_still_held())
+}
+
+// A quick request is over before it can be identified, so this is all that shows of it.
+fn both_have_new(server_ends: [Handle], client_ends: [Handle], held_before: Set<Int>) -> Bool {
+  client_ends.any(end => not held_before.has(end.inode))
+    and server_ends.any(end => not held_before.has(end.inode) and end.is_still_held())
 }

@@ -50,11 +50,12 @@ pub fn Worker.look(edit self, server: [Stat]) -> Work {
   claim if succeeds {
     result.load_before == old @look_before.load
       and result.busy_file_before == old @look_before.busy_file
-      and (not result.is_connected or Tracker.is_serving returned true)
+      and (not result.is_connected or Tracker.observe returned some(_))
   }
 
   _ = @job.read_output()  // If it has just ended, this says why.
-  is_connected = edit @tracker is some(tracker) and tracker.is_serving(server, @job.family.members)
+  is_connected =
+    edit @tracker is some(tracker) and tracker.observe(server, @job.family.members) is not none
   Work {
     is_running: not @job.family.living().is_empty(),
     is_connected,
