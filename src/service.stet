@@ -126,25 +126,6 @@ pub fn Service.stop_work(edit self) {
   if edit @worker is some(worker) { _ = worker.job.sweep() }
 }
 
-// Holds the work command still until `resume_work`, so that it can neither end nor hang up. The
-// service itself is never paused, since that would break some of its waits, and give the signal to
-// whichever of its threads woke first.
-pub fn Service.pause_work(self) {
-  claim before Family.pause(paused) {
-    @worker is some(worker) and identical(paused, worker.job.family)
-  }
-
-  if @worker is some(worker) { worker.job.family.pause() }
-}
-
-pub fn Service.resume_work(self) {
-  claim before Family.resume(resumed) {
-    @worker is some(worker) and identical(resumed, worker.job.family)
-  }
-
-  if @worker is some(worker) { worker.job.family.resume() }
-}
-
 // Whether the work command's own process is still running.
 pub fn Service.is_work_running(self) -> Bool { @worker is some(worker) and worker.job.is_running() }
 

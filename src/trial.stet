@@ -1,8 +1,9 @@
 // Runs a trial: waits for its moment, signals the service, and records how it shuts down.
+import ./approach { fail_if_over, fail_if_stalled, look_now, reach }
 import ./card { Card, Hit, Miss, MissReason, UncountedFailure }
 import ./check
 import ./defense
-import ./evidence { Evidence, Look }
+import ./evidence { Evidence }
 import ./grading { Dismissal, Exit, Phase, Shutdown }
 import ./leftovers
 import ./litter
@@ -210,91 +211,20 @@ fn signal_at_moment(edit service: Service, trial: Trial) -> Landing {
   reach(edit service, trial.phase)
 
   // Looking meanwhile keeps the load up to date, and catches a sign of readiness that comes and
-  // goes.
+  // goes. A startup trial's moment may be so late that the patience runs out first.
   moment = service.age() + trial.delay
   while service.age() < moment {
+    if trial.phase is :startup { fail_if_stalled(edit service) }
     _ = look_now(edit service)
     service.wait(min(poll_interval, moment - service.age()))
   }
 
   loop {
     if signal_if_in(edit service, trial.phase) is some(landing) { return landing }
+    if trial.phase is :startup { fail_if_stalled(edit service) }
     fail_if_over(look_now(edit service), trial.phase, was_seen: true)
     if service.age() >= moment + patience { fail MissReason.never_seen }
     service.wait(poll_interval)
-  }
-}
-
-// Brings the service to the first evidence of the phase.
-fn reach(edit service: Service, phase: Phase) {
-  if phase is not :startup { wait_until_ready(edit service) }
-  if phase is :busy { start_work(edit service) }
-  _ = wait_for(edit service, phase, service.age() + service.options.patience)
-}
-
-fn wait_until_ready(edit service: Service) {
-  while not is_ready(edit service) { service.wait(poll_interval) }
-}
-
-// Fails if it's too late for the service to get ready. The clock is read first, so that a tester
-// that was held up doesn't blame the service.
-fn is_ready(edit service: Service) -> Bool {
-  is_late = service.age() >= service.options.patience
-  if service.has_been_ready() { return true }
-  if not service.is_running() { fail MissReason.exited }
-  if is_late { fail MissReason.never_ready }
-  false
-}
-
-// The service gets to settle first, so that a change in it can be put down to the work. One that
-// never does can still be seen to be busy, though not by its load.
-fn start_work(edit service: Service) {
-  deadline = service.age() + service.options.patience
-  look = wait_for(edit service, :idle, deadline) catch MissReason.never_seen {
-    look_now(edit service)
-  }
-
-  service.start_work(look)
-}
-
-fn look_now(edit service: Service) -> Look {
-  if not service.is_running() { fail MissReason.exited }
-
-  // A startup trial's moment may come after the patience has run out.
-  if service.age() >= service.options.patience { wait_until_ready(edit service) }
-  load = service.survey()
-  service.look(load)
-}
-
-// The very quickest requests are only seen if the work command is held still in the middle of one.
-fn look_closely(edit service: Service) -> Look {
-  if not service.is_running() { fail MissReason.exited }
-  load = service.survey()
-  service.pause_work()
-  look = service.look(load)
-  service.resume_work()
-  look
-}
-
-// Waits for a look with evidence of the phase, until the service's age reaches `deadline`.
-fn wait_for(edit service: Service, phase: Phase, deadline: Duration) -> Look {
-  seeks_connection = phase is :busy and service.options.busy_file is none
-  loop {
-    look = if seeks_connection { look_closely(edit service) } else { look_now(edit service) }
-    if look.evidence_for(phase) is not none { return look }
-    fail_if_over(look, phase, was_seen: false)
-    if service.age() >= deadline { fail MissReason.never_seen }
-    service.wait(poll_interval)
-  }
-}
-
-// Fails if this look shows that it's too late to catch the service in the phase.
-fn fail_if_over(look: Look, phase: Phase, was_seen: Bool) {
-  if phase is :startup and look.has_been_ready { fail MissReason.already_ready }
-  if look.work is some(work) and not work.is_running {
-    // A command that only queues a job may end before the busy file appears.
-    is_over = look.busy_file is :undeclared or (look.busy_file is :absent and was_seen)
-    if is_over { fail MissReason.work_ended }
   }
 }
 
@@ -338,17 +268,13 @@ fn signal_if_in(edit service: Service, phase: Phase) -> Landing? {
     last Service.is_work_running returned seen and landing.is_work_running == seen
   }
 
-  load = service.survey()
-  stance = try service.stance()
-  service.pause_work()
-  var landing: Landing? = none
-  if service.look(load).evidence_for(phase) is some(evidence) and service.tell_to_stop() {
-    is_work_running = service.is_work_running()
-    landing = Landing { evidence, stance, age: service.age(), is_work_running }
-  }
-
-  service.resume_work()
-  landing
+  service.with_look(:signal, (seen, look, take stance_if_running) => {
+    stance = try stance_if_running
+    evidence = try look.evidence_for(phase)
+    if not seen.tell_to_stop() { return none }
+    is_work_running = seen.is_work_running()
+    Landing { evidence, stance, age: seen.age(), is_work_running }
+  })
 }
 
 // Whether the service was catching the signal that it has just been sent, or blocking it on
