@@ -6,18 +6,18 @@ import sockets
 import system
 import tasks
 import unix
-import ./card { Card, UncountedFailure }
+import ./card { Card }
 import ./check
 import ./family { Family }
-import ./grading { Dismissal, Phase }
+import ./grading { Phase }
 import ./job
 import ./options { Options }
 import ./plan { Trial }
 import ./prepared
-import ./rehearsal
 import ./report
 import ./service { Service }
 import ./trial
+import ./uncounted
 import ./worker { Worker }
 
 // A signal that the tester sends by number always goes with the process's start time.
@@ -43,7 +43,7 @@ claim never uses job.Job.start except [service.launch, Service.start_work, check
 claim never uses service.launch except [service.with_service]
 
 // Every run is the first run, the timing run or an attempt at a trial.
-claim never uses service.with_service except [rehearsal.run, trial.time_job, trial.run]
+claim never uses service.with_service except [uncounted.make_run, trial.run]
 
 fn choose_trials(options: Options, startup_time: Duration, job_time: Duration?) -> List<Trial> {
   claim if succeeds and not options.trials.is_empty() { result == options.trials }
@@ -58,12 +58,7 @@ fn choose_trials(options: Options, startup_time: Duration, job_time: Duration?) 
   if are_chosen { options.trials } else { plan.trials(Int(options.rounds), startup_time, job_time) }
 }
 
-fn run_trials(
-  options: Options,
-  trials: [Trial],
-  first_run: Dismissal,
-  timing_run: Dismissal?,
-) -> Card {
+fn run_trials(options: Options, trials: [Trial], earlier_runs: [uncounted.Run]) -> Card {
   // Each trial is on the card once, under its own phase and with its own second signal.
   claim if succeeds {
     every phase: Phase, gap: Duration? {
@@ -81,9 +76,8 @@ fn run_trials(
   // Nor is a failure in an uncounted run, and none is made up.
   claim if succeeds {
     result.uncounted_failures.is_empty()
-      == not (first_run.has_failed()
-        or (timing_run is some(run) and run.has_failed())
-        or trial.has_failed_a_dismissal())
+      == not (earlier_runs.any(earlier => earlier.dismissal.has_failed())
+        or uncounted.has_failed_a_dismissal())
   }
 
   claim if succeeds and Service.kill_main called { result.verdict() == :failed }
@@ -100,23 +94,8 @@ fn run_trials(
   claim before Trial.attempts(_, keeps_moment) { keeps_moment == not options.trials.is_empty() }
 
   are_chosen = not options.trials.is_empty()
-  var card = Card {}
-
-  // Any trial's command would repeat this, since each makes a first run.
-  if first_run.has_failed() {
-    card.uncounted_failures.push(UncountedFailure {
-      trial: trials[0],
-      dismissal: first_run,
-      run: :first,
-    })
-  }
-
-  if timing_run is some(dismissal) and dismissal.has_failed() {
-    card.uncounted_failures.push(UncountedFailure {
-      trial: trial.timing_trial,
-      dismissal,
-      run: :timing,
-    })
+  var card = Card {
+    uncounted_failures: earlier_runs.filter_map(earlier => earlier.failure(trials[0])),
   }
 
   for index, planned in trials {
@@ -149,7 +128,7 @@ fn run(options: Options) -> u8 {
   // A crash or a hang in an uncounted run makes the overall grade an F, and the exit code 1.
   claim if succeeds {
     last run_trials returned card
-      and (not trial.has_failed_a_dismissal() or (card.overall_grade() == :f and result == 1))
+      and (not uncounted.has_failed_a_dismissal() or (card.overall_grade() == :f and result == 1))
   }
 
   claim if succeeds and Service.kill_main called { result == 1 }
@@ -181,14 +160,9 @@ fn run(options: Options) -> u8 {
   folder = io.real_path(".")
   job.adopt_strays()
 
-  // The service is rehearsed even if the author chose the trials, to see that it starts at all.
-  first_run = rehearsal.run(options)
-
-  // With one round, the only busy moment is the job's start.
-  needs_timing = options.trials.is_empty() and options.work is not none and options.rounds > 1
-  timing: trial.Timing? = if needs_timing { trial.time_job(options) } else { none }
-  chosen = choose_trials(options, first_run.startup_time, timing?.job_time)
-  card = run_trials(options, chosen, first_run.dismissal, timing?.dismissal)
+  timings = uncounted.time_service(options)
+  chosen = choose_trials(options, timings.startup_time, timings.job_time)
+  card = run_trials(options, chosen, timings.runs)
   text = report.text(card, folder, failed => options.command_to_repeat(tester, failed))
 
   // An argument that isn't UTF-8 has to be printed as it was given, or it couldn't be repeated.
@@ -202,7 +176,7 @@ fn run_and_explain(options: Options) -> u8 {
   run(options) catch e {
     if tasks.is_canceled() { return complain("interrupted") }
     match e {
-      rehearsal.WontStart(failure) => {
+      uncounted.WontStart(failure) => {
         code = complain(failure.problem)
         for line in failure.last_output { io.print_error("  | {line}") }
         code
@@ -224,7 +198,7 @@ fn main() -> u8 {
   claim Service.kill_main never called or result != 0
 
   // Nor does one that crashed in an uncounted run, before the signal or after it.
-  claim not trial.has_failed_a_dismissal() or result != 0
+  claim not uncounted.has_failed_a_dismissal() or result != 0
 
   // Nor does one that the tester gave up waiting for while it was starting.
   claim not trial.has_given_up_on_a_startup() or result != 0

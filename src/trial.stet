@@ -12,6 +12,7 @@ import ./plan { Trial }
 import ./proc
 import ./scratch { Scratch }
 import ./service { Service, Stance, poll_interval, with_service }
+import ./uncounted { has_failed_a_dismissal }
 
 // How often the tester looks at how the service is taking its first signal. A second one has to
 // wait for that, so this is well under the shortest planned gap, of 1ms.
@@ -94,14 +95,9 @@ pub fn run(options: Options, attempts: [Trial], edit card: Card) {
   }
 }
 
-// Whether any uncounted run has failed so far.
-pub spec fn has_failed_a_dismissal() -> Bool {
-  any Service.dismiss(_) returned dismissal { dismissal.has_failed() }
-}
-
 // Whether any launch so far has used up the tester's patience without getting ready.
 pub spec fn has_given_up_on_a_startup() -> Bool {
-  signal_at_moment failed MissReason.never_ready or watch_job failed MissReason.never_ready
+  signal_at_moment failed MissReason.never_ready or uncounted.watch failed MissReason.never_ready
 }
 
 pub spec fn has_checked_every_shutdown() -> Bool {
@@ -135,65 +131,12 @@ fn attempt(edit service: Service, trial: Trial) -> Outcome {
   claim if succeeds { Service.wait_for_children returned _ }
 
   landing = signal_at_moment(edit service, trial) catch MissReason(reason) {
-    work_output = service.last_work_output().map(line => "work: {line}")
-    last_output = service.job.output.last_lines() + work_output
-    return :miss(Miss { reason, last_output }, service.dismiss(has_stalled: reason is :never_ready))
+    (miss, dismissal) = uncounted.give_up(edit service, reason)
+    return :miss(miss, dismissal)
   }
 
   shutdown = watch_shutdown(edit service, trial, landing)
   :hit(Hit(trial, landing.evidence, shutdown, service.job.output.last_lines()))
-}
-
-// `job_time` is none if the job couldn't be timed.
-pub data Timing { job_time: Duration?, dismissal: Dismissal }
-
-// The timing run is stopped at this trial's moment, so that this repeats any failure in it.
-pub const timing_trial = Trial { phase: :busy, delay: plan.longest_job }
-
-// Makes an uncounted run, to see how long a job lasts.
-pub fn time_job(options: Options) -> Timing {
-  claim if succeeds { Service.wait_for_children returned _ }
-
-  // How it ended is passed on, and it has failed if it hung while starting or stopping.
-  claim if succeeds {
-    every Service.dismiss(_) returned ended { result.dismissal == ended }
-  }
-
-  claim if succeeds { result.dismissal.has_failed() == has_failed_a_dismissal() }
-  claim if succeeds and (Service.kill_main called or has_given_up_on_a_startup()) {
-    result.dismissal.has_failed()
-  }
-
-  with_service(options, (edit service) => {
-    job_time = watch_job(edit service) catch MissReason(reason) {
-      dismissal = service.dismiss(has_stalled: reason is :never_ready)
-      return Timing { job_time: none, dismissal }
-    }
-
-    Timing { job_time, dismissal: service.dismiss() }
-  })
-}
-
-// Returns the time from the first evidence of a job to its end, or `longest_job` if that's less.
-fn watch_job(edit service: Service) -> Duration {
-  reach(edit service, :busy)
-  began = service.age()
-  was_command_running = service.is_work_running()
-  while service.age() < began + plan.longest_job and is_at_job(edit service, was_command_running) {
-    service.wait(poll_interval)
-  }
-
-  length = min(service.age() - began, plan.longest_job)
-  _ = service.wait_for_exit(began + timing_trial.delay - service.age())
-  length
-}
-
-// A work command ends with its own process, unless that left the whole job to its children.
-fn is_at_job(edit service: Service, was_command_running: Bool) -> Bool {
-  look = look_now(edit service)
-  if look.busy_file is not :undeclared { return look.busy_file is :present }
-  if was_command_running { return service.is_work_running() }
-  look.work is some(work) and work.is_running
 }
 
 // A signal that was sent in the right phase, and the service's state and age at the time.

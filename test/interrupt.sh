@@ -7,13 +7,13 @@ set -eu
 # stays at that stage, and so does the tester.
 cat > service.sh <<'END'
 cue=$1 stage=$2
-if [ "$stage" != rehearsal ] && mkdir "$cue.rehearsed" 2> /dev/null; then
+if [ "$stage" != first-run ] && mkdir "$cue.once" 2> /dev/null; then
   echo ready
   exec sleep 600
 fi
 setsid sleep 600 &
 case $stage in
-  rehearsal) touch "$cue"; exec sleep 600 ;;
+  first-run) touch "$cue"; exec sleep 600 ;;
   shutdown) trap 'touch "$cue"' TERM ;;
   linger) trap '(sleep 0.3; touch "$cue") & exit' TERM ;;
   work | check) trap 'touch stopped; exit' TERM ;;
@@ -38,7 +38,7 @@ try:
 finally:
     tester.kill()'
 
-for stage in rehearsal shutdown linger; do
+for stage in first-run shutdown linger; do
   for signal in SIGINT SIGTERM SIGHUP; do
     cue=$PWD/$stage-$signal
     python3 -c "$interrupt" "$signal" "$cue" "$PROGRAM" --trial idle:0s --ready output:ready \

@@ -10,10 +10,10 @@ if [ "$(cat /proc/sys/kernel/pid_max)" -gt 131072 ]; then
   exit 0
 fi
 
-# The ungraded run just gets ready. The next has a child, and both exit once there's a file `go`.
+# The first run just gets ready. The next has a child, and both exit once there's a file `go`.
 # Any retry exits at once.
 cat > service.sh <<'END'
-if mkdir "$1/rehearsed" 2> /dev/null; then echo ready; exec sleep 600; fi
+if mkdir "$1/once" 2> /dev/null; then echo ready; exec sleep 600; fi
 if [ -e "$1/go" ]; then exit; fi
 trap 'touch "$1/signaled"' TERM
 sleep 600 &

@@ -18,7 +18,7 @@ print("ready")
 time.sleep(1)
 signal.sigwait([signal.SIGTERM])
 if os.path.exists(sys.argv[1]): signal.sigwait([signal.SIGTERM])
-else: os.mkdir(sys.argv[1])' "$PWD/rehearsed"
+else: os.mkdir(sys.argv[1])' "$PWD/once"
 expect_line out '^idle +A +1 of 1 +1 '
 
 card 0 --trial idle:0s:3s --ready output:ready -- sh -c 'echo ready; exec sleep 600'

@@ -25,8 +25,8 @@ pub fn Service.clear_away(edit self) -> Exit {
   exit
 }
 
-// Stops a run that counts toward no phase. It gets as long as a graded one, since killing it or its
-// children could leave something outside its folder that would spoil the next trial.
+// Stops a run that counts toward no phase. It gets as long as a counted one, since killing it or
+// its children could leave something outside its folder that would spoil the next trial.
 pub fn Service.dismiss(edit self, has_stalled: Bool = false) -> Dismissal {
   claim if succeeds { (result.stalled_for is not none) == has_stalled }
   claim if succeeds { result.was_signaled == Service.tell_to_stop returned true }
