@@ -211,12 +211,12 @@ fn signal_if_in(edit service: Service, phase: Phase) -> Landing? {
     last Service.is_work_running returned seen and landing.is_work_running == seen
   }
 
-  service.with_look(:signal, (seen, look, take stance_if_running) => {
+  service.with_look(:signal, (target, look, take stance_if_running) => {
     stance = try stance_if_running
     evidence = try look.evidence_for(phase)
-    if not seen.tell_to_stop() { return none }
-    is_work_running = seen.is_work_running()
-    Landing { evidence, stance, age: seen.age(), is_work_running }
+    if not target.tell_to_stop() { return none }
+    is_work_running = target.is_work_running()
+    Landing { evidence, stance, age: target.age(), is_work_running }
   })
 }
 
