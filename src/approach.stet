@@ -39,7 +39,7 @@ fn wait_for(edit service: Service, phase: Phase, deadline: Duration) -> Look {
     if look.evidence_for(phase) is not none { return look }
     fail_if_over(look, phase, was_seen: false)
     if service.age() >= deadline { fail MissReason.never_seen }
-    service.wait(poll_interval)
+    service.wait_to_look(poll_interval)
   }
 }
 

@@ -14,9 +14,13 @@ import ./scratch { Scratch }
 // How long a process gets to disappear after SIGKILL.
 pub const kill_wait = 10s
 
-// How long the tester sleeps when no command has printed anything. A command that fills its pipe
-// meanwhile is held up for the rest of this, and the service would be timed on that.
+// At a relaxed pace, how long the tester sleeps when no command has printed anything.
 const output_nap = 500us
+
+// At a prompt pace, a read of less than this is a trickle, and is followed by a nap that's too
+// short for one to fill a pipe. Waking for each short line would slow the command that prints them.
+const trickle_bytes = 1024
+const trickle_nap = 20us
 
 // How often the tester looks for the end of a command that it's finishing or killing. Every run
 // waits for that, and it usually takes only a few milliseconds.
@@ -24,6 +28,14 @@ const exit_interval = 1ms
 
 // The most that a pipe can hold, unless root has raised the system's limit.
 const pipe_capacity = 1 << 20
+
+// How a wait reads output. A `prompt` one wakes as soon as there's any, so it's the one to use
+// while a command's time is running out. A `relaxed` one sleeps on, even if a command has filled
+// its pipe.
+pub type Pace = prompt | relaxed
+
+// How many bytes a read found, and the pipe that more may come from, unless that has been closed.
+pub data Reading { size: Int = 0, open_pipe: net.ConnId? = none }
 
 pub type Job {
   child: exec.Child,
@@ -103,12 +115,18 @@ fn find_family(child: exec.Child) -> Family {
   Family.extinct()
 }
 
-// Reads what the command has printed so far, without waiting. Returns whether there was anything.
-pub fn Job.read_output(edit self) -> Bool {
-  var chunk = List<u8>()
-  while Net.read_some(@pipe, edit chunk, pipe_capacity - chunk.size) is :ok(count) and count > 0 {}
+// Reads what the command has printed so far, without waiting.
+pub fn Job.read_output(edit self) -> Reading {
+  var chunk = List<u8>(), open_pipe: net.ConnId? = none
+  while Net.read_some(@pipe, edit chunk, pipe_capacity - chunk.size) is :ok(count) {
+    if count == 0 {
+      open_pipe = @pipe
+      break
+    }
+  }
+
   if not chunk.is_empty() { @output.add(chunk) }
-  not chunk.is_empty()
+  Reading { size: chunk.size, open_pipe }
 }
 
 // Whether the command and everything that it started have exited.
@@ -129,7 +147,7 @@ pub fn Job.finish(edit self, limit: Duration) -> Exit {
       and result == if was_running { :hung } else { ending }
   }
 
-  has_exited = @wait_for_exit(limit, exit_interval, () => false) catch e {
+  has_exited = @wait_for_exit(limit, exit_interval, () => Reading {}) catch e {
     _ = @sweep()
     fail e
   }
@@ -139,17 +157,36 @@ pub fn Job.finish(edit self, limit: Duration) -> Exit {
   if has_exited { exit } else { :hung }
 }
 
-// Lets time pass, and keeps reading the output, so that a full pipe doesn't hold the command up.
-// `read_other` does the same for any command that's running beside it.
-pub fn Job.wait(edit self, time: Duration, read_other: fn() -> Bool) {
+// Lets time pass, and keeps reading the output. `read_other` does the same for any command that's
+// running beside it.
+pub fn Job.wait(edit self, time: Duration, pace: Pace, read_other: fn() -> Reading) {
   deadline = Clock.monotonic() + time
   while Clock.monotonic() < deadline {
-    has_printed = @read_output()
-    has_other_printed = read_other()
-    nap = if has_printed or has_other_printed { 0s } else { output_nap }
-    if tasks.sleep(min(nap, deadline - Clock.monotonic())) is not :woke {
-      fail error.other("interrupted")
+    readings = [@read_output(), read_other()]
+    size = readings.sum(reading => reading.size)
+    left = deadline - Clock.monotonic()
+    match pace {
+      :prompt if size == 0 => wait_for_output(readings, left)
+      :relaxed if size == 0 => _ = tasks.sleep(min(output_nap, left))
+      else => {
+        // During any other kind of sleep, each write would still wake this process.
+        if pace is :prompt and size < trickle_bytes { Timer.block_core(min(trickle_nap, left)) }
+        _ = tasks.sleep(0s)  // This lets an interruption arrive.
+      }
     }
+
+    if tasks.is_canceled() { fail error.other("interrupted") }
+  }
+}
+
+// Sleeps for `limit`, or until a pipe that was open has output or closes. `tasks.limit_waits` would
+// round the limit to milliseconds, which is too coarse for the gap between two signals.
+fn wait_for_output(readings: [Reading], limit: Duration) {
+  pipes = readings.filter_map(reading => reading.open_pipe)
+  if pipes.is_empty() {
+    _ = Timer.sleep(limit)
+  } else {
+    _ = tasks.race(() => Net.wait_for_any(pipes, []), () => Timer.sleep(limit))
   }
 }
 
@@ -158,7 +195,7 @@ pub fn Job.wait_for_exit(
   edit self,
   limit: Duration,
   interval: Duration,
-  read_other: fn() -> Bool,
+  read_other: fn() -> Reading,
 ) -> Bool {
   claim if succeeds {
     last Job.is_running returned was_running and result == not was_running
@@ -167,7 +204,7 @@ pub fn Job.wait_for_exit(
   deadline = Clock.monotonic() + limit
   while @is_running() {
     if Clock.monotonic() >= deadline { return false }
-    @wait(min(interval, deadline - Clock.monotonic()), read_other)
+    @wait(min(interval, deadline - Clock.monotonic()), :prompt, read_other)
   }
 
   true

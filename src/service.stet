@@ -6,7 +6,7 @@ import ./copies { Copies }
 import ./evidence { BusyFile, Load, Look, Meter, Work }
 import ./family { Family }
 import ./grading { Dismissal, Exit, WorkEnding }
-import ./job { Job }
+import ./job { Job, Reading }
 import ./options { Options }
 import ./prepared
 import ./proc
@@ -153,7 +153,14 @@ pub fn Service.is_running(self) -> Bool { @job.is_running() }
 
 // Lets time pass, and keeps reading its output and the work command's.
 pub fn Service.wait(edit self, time: Duration) {
-  @job.wait(time, () => read_work_output(edit @worker))
+  @job.wait(time, :prompt, () => read_work_output(edit @worker))
+}
+
+// Lets time pass between two looks for a phase. Once it's ready, the pace is relaxed, or a service
+// that prints without end would never be quiet enough to count as idle, and work that prints a lot
+// could be over before its moment.
+pub fn Service.wait_to_look(edit self, time: Duration) {
+  @job.wait(time, if @was_ready { :relaxed } else { :prompt }, () => read_work_output(edit @worker))
 }
 
 // Returns whether its main process exited within that time.
@@ -161,6 +168,6 @@ pub fn Service.wait_for_exit(edit self, limit: Duration) -> Bool {
   @job.wait_for_exit(limit, poll_interval, () => read_work_output(edit @worker))
 }
 
-fn read_work_output(edit worker: Worker?) -> Bool {
-  edit worker is some(started) and started.job.read_output()
+fn read_work_output(edit worker: Worker?) -> Reading {
+  if edit worker is some(started) { started.job.read_output() } else { Reading {} }
 }

@@ -159,7 +159,7 @@ fn signal_at_moment(edit service: Service, trial: Trial) -> Landing {
   while service.age() < moment {
     if trial.phase is :startup { fail_if_stalled(edit service) }
     _ = look_now(edit service)
-    service.wait(min(poll_interval, moment - service.age()))
+    service.wait_to_look(min(poll_interval, moment - service.age()))
   }
 
   loop {
@@ -167,7 +167,7 @@ fn signal_at_moment(edit service: Service, trial: Trial) -> Landing {
     if trial.phase is :startup { fail_if_stalled(edit service) }
     fail_if_over(look_now(edit service), trial.phase, was_seen: true)
     if service.age() >= moment + patience { fail MissReason.never_seen }
-    service.wait(poll_interval)
+    service.wait_to_look(poll_interval)
   }
 }
 

@@ -139,7 +139,7 @@ fn watch_job(edit service: Service) -> Duration {
   began = service.age()
   was_command_running = service.is_work_running()
   while service.age() < began + plan.longest_job and is_at_job(edit service, was_command_running) {
-    service.wait(poll_interval)
+    service.wait_to_look(poll_interval)
   }
 
   length = min(service.age() - began, plan.longest_job)
