@@ -64,7 +64,7 @@ pub fn fail_if_stalled(edit service: Service) {
 // Fails if this look shows that it's too late to catch the service in the phase.
 pub fn fail_if_over(look: Look, phase: Phase, was_seen: Bool) {
   if phase is :startup and look.has_been_ready { fail MissReason.already_ready }
-  if look.work is some(work) and not work.is_running {
+  if look.work is some(work) and work.is_over {
     // A command that only queues a job may end before the busy file appears.
     is_over = look.busy_file is :undeclared or (look.busy_file is :absent and was_seen)
     if is_over { fail MissReason.work_ended }

@@ -17,7 +17,8 @@ pub data Look {
 }
 
 pub data Work {
-  is_running: Bool,
+  is_running: Bool,            // whether any of its processes was seen
+  is_over: Bool = false,       // whether they're all known to be gone
   is_connected: Bool = false,  // whether the service holds a connection from it
   load_before: Load,
   busy_file_before: BusyFile,

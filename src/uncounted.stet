@@ -152,5 +152,5 @@ fn is_at_job(edit service: Service, was_command_running: Bool) -> Bool {
   look = approach.look_now(edit service)
   if look.busy_file is not :undeclared { return look.busy_file is :present }
   if was_command_running { return service.is_work_running() }
-  look.work is some(work) and work.is_running
+  look.work is some(work) and not work.is_over
 }

@@ -56,8 +56,13 @@ pub fn Worker.look(edit self, server: [Stat]) -> Work {
   _ = @job.read_output()  // If it has just ended, this says why.
   is_connected =
     edit @tracker is some(tracker) and tracker.observe(server, @job.family.members) is not none
+
+  // A scan of /proc can find nobody if a process hands over to its child just then, so only the
+  // keeper can say that the work is over.
+  is_running = not @job.family.living().is_empty()
   Work {
-    is_running: not @job.family.living().is_empty(),
+    is_running,
+    is_over: not is_running and @job.has_ended(),
     is_connected,
     load_before: @look_before.load,
     busy_file_before: @look_before.busy_file,
