@@ -1,5 +1,10 @@
 # Notes
 
+## Open question
+Should a ready service that prints without end count as idle? It does, but only because the tester
+reads its output slowly until the signal. Reading it promptly there too would be simpler, and would
+leave that service's idle phase untested.
+
 ## Rules that must always hold
 1. The tester never signals a process that my service, my work command or my check didn't start,
    even one that has inherited the number of one that they did.

@@ -182,6 +182,10 @@ The waits for the work and the check don't add to the service's exit time or to 
 `--linger`. Stray files are listed before both, so what the two commands do afterward neither adds
 one nor hides one.
 
+Either command may print as much as it likes, as a check does that reads all the data back. During
+those waits the tester takes the output about as quickly as `cat` would, and keeps only its end. It
+does the same for the service while that's starting or stopping.
+
 ## How it tests
 
 ### The runs
@@ -275,6 +279,9 @@ prepared folder. An absolute path into that folder has the service work on your 
   choose your own with `--trial`.
 - The service has an instant between the evidence and the signal in which to move on to another phase.
   On a crowded machine, or with `--ready port:`, that can be a few milliseconds.
+- Between readiness and the signal, the tester may take as little as about 100 MB of output a second.
+  A service or a work command that prints more is slowed, so a service that does nothing but print
+  can count as idle.
 - The clock runs on while the tester is suspended, so a Ctrl-Z can make an exit look slow.
 
 **Telling idle from busy.** Name a busy file if any of these matters.
@@ -372,7 +379,8 @@ finding the files, locks and survivors, and telling whether the service had a ha
   files are listed before the wait for the work, and the check comes after that.
 
 The lengths of those two waits, and the check's folder and variables, are only tested. So is the rule
-that an uncounted run has no wait for the work and no check.
+that an uncounted run has no wait for the work and no check. It's also only tested that the tester
+keeps up with a command's output, and doesn't keep a core busy while there's none.
 
 **Evidence.** These rules are proved:
 - A counted trial's first signal is sent only if the latest look had evidence of the phase. A running
